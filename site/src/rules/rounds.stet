@@ -1,0 +1,32 @@
+// How many times each desk sends the drawings back.
+import json { Json }
+import ./city { Desk }
+
+pub const max_rounds = 6
+
+pub type RoundCount = Int where 0 <= it <= max_rounds
+
+pub type Rounds { counts: [RoundCount; 7] }
+pub Rounds is Json
+
+// Every desk passes the drawings first time.
+pub fn Rounds.new() -> Rounds {
+  claim every desk: Desk { result.at(desk) == 0 }
+
+  Rounds { counts: [0; 7] }
+}
+
+pub fn Rounds.at(self, desk: Desk) -> RoundCount { @counts[Int(desk)] }
+
+pub fn Rounds.setting(self, desk: Desk, count: RoundCount) -> Rounds {
+  claim result.at(desk) == count
+  claim every other: Desk { other == desk or result.at(other) == @at(other) }
+
+  var counts = @counts
+  counts[Int(desk)] = count
+  Rounds { counts }
+}
+
+pub spec fn Rounds.is_at_most(self, other: Rounds) -> Bool {
+  every desk: Desk { @at(desk) <= other.at(desk) }
+}

@@ -1,0 +1,133 @@
+// Works out when each review starts and ends. Days are calendar days, counted from the filing date.
+import ./review { Review, Reviews }
+import ./rounds { Rounds }
+
+pub data Span { start: Int, end: Int }
+
+// `spans` has an entry for each review, in the same order.
+pub data Schedule { spans: List<Span>, groundbreaking: Int, approval: Int }
+
+// A review takes just its own days. It starts on the filing date, or on the very day that the last
+// review it waits on ends, so a review that merely runs beside it adds nothing.
+pub spec fn is_timed(reviews: [Review], rounds: Rounds, spans: [Span], at: Int) -> Bool {
+  require 0 <= at < spans.size <= reviews.size
+
+  start = spans[at].start
+  0 <= start
+    and spans[at].end == start + reviews[at].days(rounds)
+    and every other in 0..at {
+      if reviews[at].waits_for(reviews[other]) { spans[other].end <= start }
+    }
+    and (start == 0 or any other in 0..at {
+      reviews[at].waits_for(reviews[other]) and spans[other].end == start
+    })
+}
+
+// If no review is marked as needed to break ground, they all are.
+pub fn is_gate(reviews: [Review], review: Review) -> Bool {
+  review.gates_ground or not reviews.any(other => other.gates_ground)
+}
+
+pub fn Schedule.new(reviews: Reviews, rounds: Rounds) -> Schedule {
+  claim result.spans.size == reviews.size
+  claim every at in 0..reviews.size { is_timed(reviews, rounds, result.spans, at) }
+
+  // Each milestone is the day that the last review it needs ends.
+  claim every span in result.spans { span.end <= result.approval }
+  claim any span in result.spans { span.end == result.approval }
+  claim every at in 0..reviews.size {
+    if is_gate(reviews, reviews[at]) { result.spans[at].end <= result.groundbreaking }
+  }
+
+  claim any at in 0..reviews.size {
+    is_gate(reviews, reviews[at]) and result.spans[at].end == result.groundbreaking
+  }
+
+  claim 0 <= result.groundbreaking <= result.approval
+
+  var spans = List<Span>()
+  for next, review in reviews {
+    invariant spans.size == next
+    invariant every at in 0..next { is_timed(reviews, rounds, spans, at) }
+
+    start = last_end(reviews, spans, other => review.waits_for(other))
+    spans.push(Span { start, end: start + review.days(rounds) })
+  }
+
+  groundbreaking = last_end(reviews, spans, review => is_gate(reviews, review))
+  approval = last_end(reviews, spans, _ => true)
+  Schedule { spans, groundbreaking, approval }
+}
+
+// The day that the last of the chosen reviews ends, among those that have a span so far.
+fn last_end(reviews: [Review], spans: [Span], is_chosen: fn(Review) -> Bool) -> Int {
+  require spans.size <= reviews.size
+  claim result >= 0
+  claim every at in 0..spans.size {
+    if is_chosen(reviews[at]) { spans[at].end <= result }
+  }
+
+  claim result == 0
+    or any at in 0..spans.size { is_chosen(reviews[at]) and spans[at].end == result }
+
+  var last = 0
+  for at, span in spans {
+    if is_chosen(reviews[at]) { last = max(last, span.end) }
+  }
+
+  last
+}
+
+// However many reviews run side by side, together they take as long as the longest one.
+pub proof fn parallel_days_are_never_added(reviews: Reviews, rounds: Rounds) {
+  require every review in reviews { review.waits_on.is_empty() }
+  claim any review in reviews { Schedule(reviews, rounds).approval == review.days(rounds) }
+}
+
+pub proof fn no_review_starts_early(reviews: Reviews, rounds: Rounds) {
+  spec spans = Schedule(reviews, rounds).spans
+  claim every at in 0..reviews.size {
+    every other in 0..reviews.size {
+      if reviews[at].waits_for(reviews[other]) { spans[other].end <= spans[at].start }
+    }
+  }
+}
+
+pub proof fn more_rounds_never_bring_a_date_forward(reviews: Reviews, fewer: Rounds, more: Rounds) {
+  require fewer.is_at_most(more)
+
+  spec early = Schedule(reviews, fewer)
+  spec late = Schedule(reviews, more)
+  claim every at in 0..reviews.size {
+    early.spans[at].start <= late.spans[at].start and early.spans[at].end <= late.spans[at].end
+  }
+
+  claim early.groundbreaking <= late.groundbreaking and early.approval <= late.approval
+
+  spans_never_move_forward(reviews, fewer, more, early.spans, late.spans, reviews.size)
+}
+
+// By induction on the reviews: if none before a review ends sooner, it can't start sooner.
+proof fn spans_never_move_forward(
+  reviews: [Review],
+  fewer: Rounds,
+  more: Rounds,
+  early: [Span],
+  late: [Span],
+  count: Int,
+) {
+  require fewer.is_at_most(more) and 0 <= count <= reviews.size
+  require early.size == reviews.size and late.size == reviews.size
+  require every at in 0..count {
+    is_timed(reviews, fewer, early, at) and is_timed(reviews, more, late, at)
+  }
+
+  claim every at in 0..count {
+    early[at].start <= late[at].start and early[at].end <= late[at].end
+  }
+
+  if count > 0 {
+    spans_never_move_forward(reviews, fewer, more, early, late, count - 1)
+    prove reviews[count - 1].days(fewer) <= reviews[count - 1].days(more)
+  }
+}
