@@ -1,0 +1,122 @@
+// Turns a route's four figures into a score. Points are counted in tenths, which is how they're
+// shown, so the parts that a person reads add up to the total with nothing lost to rounding.
+import json { Json }
+
+pub const full_score = 1000
+
+pub table Measure | label: Str {
+  cost            | "Cost"
+  groundbreaking  | "Groundbreaking"
+  approval        | "Final approval"
+  risk            | "Risk"
+}
+
+pub data ByMeasure<T: Copy + Owned> { cost: T, groundbreaking: T, approval: T, risk: T }
+pub ByMeasure<T: Json + Copy + Owned> is Json
+
+pub fn ByMeasure.at(self, measure: Measure) -> T {
+  match measure {
+    :cost => @cost
+    :groundbreaking => @groundbreaking
+    :approval => @approval
+    :risk => @risk
+  }
+}
+
+pub fn ByMeasure.set(edit self, measure: Measure, value: T) {
+  match measure {
+    :cost => @cost = value
+    :groundbreaking => @groundbreaking = value
+    :approval => @approval = value
+    :risk => @risk = value
+  }
+}
+
+pub type Weight = Int where 0 <= it <= 10
+pub type Weights = ByMeasure<Weight>
+
+// A number of dollars or days. Less is always better.
+pub type Figure = Int where it >= 0
+pub type Figures = ByMeasure<Figure>
+
+pub type Points = Int where 0 <= it <= full_score
+
+pub type Score { pub readonly parts: ByMeasure<Points>, pub readonly total: Int }
+  claim @total == @parts.cost + @parts.groundbreaking + @parts.approval + @parts.risk
+
+// Shares out the full score by the weights. If they're all zero, the measures count equally.
+pub fn points_on_offer(weights: Weights) -> ByMeasure<Points> {
+  spec sum = weights.cost + weights.groundbreaking + weights.approval + weights.risk
+  claim result.cost + result.groundbreaking + result.approval + result.risk == full_score
+
+  // Each share is less than a tenth of a point away from the exact one.
+  claim if sum > 0 {
+    every measure: Measure {
+      -sum < result.at(measure) * sum - weights.at(measure) * full_score < sum
+    }
+  }
+
+  whole = weights.cost + weights.groundbreaking + weights.approval + weights.risk
+  if whole == 0 {
+    return ByMeasure { cost: 250, groundbreaking: 250, approval: 250, risk: 250 }
+  }
+
+  // Rounding the running totals, and not each share, keeps the sum exact.
+  first = full_score * weights.cost / whole
+  second = full_score * (weights.cost + weights.groundbreaking) / whole
+  third = full_score * (whole - weights.risk) / whole
+  ByMeasure {
+    cost: first,
+    groundbreaking: second - first,
+    approval: third - second,
+    risk: full_score - third,
+  }
+}
+
+// The best figure earns all the points on offer, and one that's twice as large earns half.
+fn points_earned(on_offer: Points, figure: Figure, best: Figure) -> Points {
+  claim result <= on_offer
+
+  if figure <= best { on_offer } else { on_offer * best / figure }
+}
+
+pub fn Score.new(figures: Figures, best: Figures, weights: Weights) -> Score {
+  offer = points_on_offer(weights)
+  cost = points_earned(offer.cost, figures.cost, best.cost)
+  groundbreaking = points_earned(offer.groundbreaking, figures.groundbreaking, best.groundbreaking)
+  approval = points_earned(offer.approval, figures.approval, best.approval)
+  risk = points_earned(offer.risk, figures.risk, best.risk)
+
+  Score {
+    parts: ByMeasure { cost, groundbreaking, approval, risk },
+    total: cost + groundbreaking + approval + risk,
+  }
+}
+
+pub proof fn scores_are_out_of_100(figures: Figures, best: Figures, weights: Weights) {
+  claim 0 <= Score(figures, best, weights).total <= full_score
+  claim Score(best, best, weights).total == full_score
+}
+
+pub proof fn worse_figures_never_score_higher(
+  better: Figures,
+  worse: Figures,
+  best: Figures,
+  weights: Weights,
+) {
+  require every measure: Measure { better.at(measure) <= worse.at(measure) }
+  claim Score(worse, best, weights).total <= Score(better, best, weights).total
+
+  spec offer = points_on_offer(weights)
+  points_never_rise(offer.cost, better.cost, worse.cost, best.cost)
+  points_never_rise(
+    offer.groundbreaking, better.groundbreaking, worse.groundbreaking, best.groundbreaking,
+  )
+  points_never_rise(offer.approval, better.approval, worse.approval, best.approval)
+  points_never_rise(offer.risk, better.risk, worse.risk, best.risk)
+}
+
+proof fn points_never_rise(on_offer: Points, better: Figure, worse: Figure, best: Figure) {
+  require better <= worse
+  claim points_earned(on_offer, worse, best) <= points_earned(on_offer, better, best)
+}
