@@ -1,0 +1,127 @@
+// Weighs a project's routes against each other, and picks the winner.
+import ./project { Project }
+import ./rounds { Rounds }
+import ./route { Letter, Route }
+import ./schedule { Schedule }
+import ./score { Figure, Figures, Measure, Score }
+
+// What happens to a route, whatever the other routes do. `spare_days` is negative if it misses the
+// deadline, and none if there's no deadline.
+pub data Forecast { schedule: Schedule, figures: Figures, spare_days: Int? }
+
+pub data Outcome { forecast: Forecast, score: Score }
+
+// A route is known by its position in the project, which is also its position in `outcomes`.
+pub data Comparison { outcomes: List<Outcome>, best: Figures, winner: Size? }
+
+pub spec fn misses_deadline(project: Project, route: Route, rounds: Rounds) -> Bool {
+  deadline = project.deadline else return false
+  schedule = Schedule(route.reviews, rounds)
+  day = if project.deadline_for == :approval { schedule.approval } else { schedule.groundbreaking }
+  project.filed_on.day_number() + day > deadline.day_number()
+}
+
+fn Forecast.new(project: Project, route: Route, rounds: Rounds) -> Forecast {
+  claim result.is_late() == misses_deadline(project, route, rounds)
+  claim result.schedule == Schedule(route.reviews, rounds)
+  claim result.figures.groundbreaking == result.schedule.groundbreaking
+  claim result.figures.approval == result.schedule.approval
+
+  schedule = Schedule(route.reviews, rounds)
+  figures = Figures {
+    cost: route.cost(rounds),
+    groundbreaking: schedule.groundbreaking,
+    approval: schedule.approval,
+    risk: route.risk(rounds),
+  }
+
+  day = match project.deadline_for {
+    :groundbreaking => schedule.groundbreaking
+    :approval => schedule.approval
+  }
+
+  Forecast { schedule, figures, spare_days: project.deadline_day().map(last => last - day) }
+}
+
+pub fn Forecast.is_late(self) -> Bool { @spare_days is some(spare) and spare < 0 }
+
+// The least of these ranks first. Equal scores go to the earlier approval, and so on down.
+fn Outcome.rank_key(self) -> (Bool, Int, Int, Int, Int, Int) {
+  figures = @forecast.figures
+  (
+    @forecast.is_late(),
+    -@score.total,
+    figures.approval,
+    figures.groundbreaking,
+    figures.cost,
+    figures.risk,
+  )
+}
+
+// A route that can't win doesn't set the bar for those that can.
+fn best_figures(forecasts: [Forecast]) -> Figures {
+  are_all_late = forecasts.all(forecast => forecast.is_late())
+  rivals = forecasts.filter(forecast => are_all_late or not forecast.is_late())
+  Figures {
+    cost: least(rivals, :cost),
+    groundbreaking: least(rivals, :groundbreaking),
+    approval: least(rivals, :approval),
+    risk: least(rivals, :risk),
+  }
+}
+
+fn least(forecasts: [Forecast], measure: Measure) -> Figure {
+  forecasts.map(forecast => forecast.figures.at(measure)).min() else 0
+}
+
+pub fn compare(project: Project, rounds: Rounds) -> Comparison {
+  spec routes = project.routes
+  claim result.outcomes.size == routes.size
+
+  // A route that misses the deadline never wins, and there's a winner unless they all miss it.
+  claim if result.winner is some(winner) {
+    winner < routes.size and not misses_deadline(project, routes[winner], rounds)
+  }
+
+  claim (result.winner is none) == every route in routes { misses_deadline(project, route, rounds) }
+
+  // No route that meets the deadline outscores the winner.
+  claim if result.winner is some(winner) {
+    every at in 0..routes.size {
+      misses_deadline(project, routes[at], rounds)
+        or result.outcomes[at].score.total <= result.outcomes[winner].score.total
+    }
+  }
+
+  forecasts = project.routes.map(route => Forecast(project, route, rounds))
+  best = best_figures(forecasts)
+  outcomes = forecasts.map(forecast => Outcome {
+    forecast,
+    score: Score(forecast.figures, best, project.weights),
+  })
+
+  Comparison { winner: pick_winner(outcomes), outcomes, best }
+}
+
+fn pick_winner(outcomes: [Outcome]) -> Size? {
+  claim (result is none) == every outcome in outcomes { outcome.forecast.is_late() }
+  claim if result is some(winner) {
+    winner < outcomes.size and not outcomes[winner].forecast.is_late() and every other in outcomes {
+      other.forecast.is_late() or other.score.total <= outcomes[winner].score.total
+    }
+  }
+
+  var leader: Size? = none
+  for at, outcome in outcomes {
+    if outcome.forecast.is_late() { continue }
+    if leader is some(held) and outcomes[held].rank_key() <= outcome.rank_key() { continue }
+    leader = at
+  }
+
+  leader
+}
+
+// The routes' positions, from first place to last. Those that miss the deadline come at the end.
+pub fn Comparison.ranking(self) -> List<Size> {
+  List.filled_by(@outcomes.size, at => Size(at)).sorted_by(at => @outcomes[at].rank_key())
+}

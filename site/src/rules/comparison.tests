@@ -1,0 +1,41 @@
+import ./fixtures { date, depot, quick, steady }
+import ./score { Weights }
+
+test "cost and risk count every fee and every round" {
+  rounds = Rounds().setting(:zoning, 2).setting(:structural, 3)
+  expect (steady().cost(rounds), steady().risk(rounds)) == (11_000, 1_000)
+  expect (quick().cost(rounds), quick().risk(rounds)) == (20_000, 7_000)
+}
+
+test "correction rounds change the winner" {
+  expect compare(depot(), Rounds()).ranking() == [1, 0]
+  expect compare(depot(), Rounds().setting(:structural, 1)).winner == 1
+  expect compare(depot(), Rounds().setting(:structural, 2)).winner == 0
+}
+
+test "approval on the day of the deadline meets it, and a day later doesn't" (weights: Weights) {
+  project = Project { ..depot(), weights, deadline: date("2027-04-10") }
+  expect compare(project, Rounds()).winner == 1
+  expect compare(Project { ..project, deadline: date("2027-04-09") }, Rounds()).winner is none
+}
+
+test "a deadline can be for groundbreaking" {
+  project = Project { ..depot(), deadline: date("2027-03-31"), deadline_for: :groundbreaking }
+  spare_days = compare(project, Rounds()).outcomes.map(outcome => outcome.forecast.spare_days)
+  expect spare_days == [some(-30), some(0)]
+}
+
+test "a late route doesn't set the best figures" {
+  project = Project { ..depot(), deadline: date("2027-04-10") }
+  expect compare(project, Rounds()).best.cost == 20_000
+}
+
+test "equal scores go to the route that's better where the weights don't look" {
+  riskier = Route { ..steady(), letter: :b, exposure: 1_001 }
+  expect compare(Project { ..depot(), routes: [riskier, steady()] }, Rounds()).winner == 1
+}
+
+test "the winner heads the ranking" (project: Project) {
+  comparison = compare(project, project.rounds)
+  if comparison.winner is some(winner) { expect comparison.ranking().first() == winner }
+}

@@ -1,0 +1,39 @@
+// A building project: its routes, and all that they're judged by.
+import json { Json }
+import time { Date }
+import ./rounds { Rounds }
+import ./route { Route }
+import ./score { Weights }
+
+pub type PlanDate = Date where 2000 <= it.year <= 2199, "Enter a date from 2000 to 2199."
+
+pub table Milestone | label: Str {
+  groundbreaking    | "Groundbreaking"
+  approval          | "Final approval"
+}
+
+pub Milestone is Json
+
+pub data Project {
+  key id: Int,
+  name: Text,
+  filed_on: PlanDate,
+  deadline: PlanDate? = none,
+  // What has to have happened by the deadline.
+  deadline_for: Milestone = :approval,
+  weights: Weights = Weights { cost: 5, groundbreaking: 5, approval: 5, risk: 5 },
+  rounds: Rounds = Rounds(),
+  routes: List<Route>,
+}
+
+pub Project is Json
+
+// The deadline, counted from the filing date. It's negative if the deadline comes first.
+pub fn Project.deadline_day(self) -> Int? {
+  Int((try @deadline).day_number()) - @filed_on.day_number()
+}
+
+pub fn Project.date_of(self, day: Int) -> Date {
+  @filed_on.plus_days(day)
+    else panic("the longest possible route ends long before the calendar does")
+}

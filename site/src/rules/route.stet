@@ -1,0 +1,53 @@
+// One way of filing a project.
+import json { Json }
+import ./city { Dollars }
+import ./review { Reviews }
+import ./rounds { Rounds }
+
+// A route keeps its letter, and so its color, for as long as it's in the project.
+pub table Letter | label: Str {
+  a              | "A"
+  b              | "B"
+  c              | "C"
+  d              | "D"
+  e              | "E"
+  f              | "F"
+}
+
+pub Letter is Json
+
+pub data Fee { key id: Int, name: Text, amount: Dollars }
+pub Fee is Json
+
+pub data Route {
+  key letter: Letter,
+  name: Text,
+  fees: List<Fee>,
+  // The redesign that the route puts at risk even if no desk sends anything back.
+  exposure: Dollars,
+  reviews: Reviews,
+}
+
+pub Route is Json
+
+pub fn Route.title(self) -> Text {
+  if @name.is_blank() { "Route {@letter.label}" } else { @name.trim() }
+}
+
+pub fn Route.flat_fees(self) -> Int { @fees.sum(fee => fee.amount) }
+
+pub fn Route.review_fees(self) -> Int { @reviews.sum(review => review.fee) }
+
+pub fn Route.recheck_fees(self, rounds: Rounds) -> Int {
+  @reviews.sum(review => rounds.at(review.desk) * review.round_fee)
+}
+
+pub fn Route.cost(self, rounds: Rounds) -> Int {
+  @flat_fees() + @review_fees() + @recheck_fees(rounds)
+}
+
+pub fn Route.round_exposure(self, rounds: Rounds) -> Int {
+  @reviews.sum(review => rounds.at(review.desk) * review.round_exposure)
+}
+
+pub fn Route.risk(self, rounds: Rounds) -> Int { @exposure + @round_exposure(rounds) }
