@@ -1,6 +1,7 @@
 // A building project: its routes, and all that they're judged by.
 import json { Json }
 import time { Date }
+import ./city { Desk }
 import ./rounds { Rounds }
 import ./route { Route }
 import ./score { Weights }
@@ -36,4 +37,9 @@ pub fn Project.deadline_day(self) -> Int? {
 pub fn Project.date_of(self, day: Int) -> Date {
   @filed_on.plus_days(day)
     else panic("the longest possible route ends long before the calendar does")
+}
+
+// The desks that review something on any route.
+pub fn Project.desks(self) -> List<Desk> {
+  Desk.all.filter(desk => @routes.any(route => route.reviews.any(review => review.desk == desk)))
 }

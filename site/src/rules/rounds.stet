@@ -30,3 +30,13 @@ pub fn Rounds.setting(self, desk: Desk, count: RoundCount) -> Rounds {
 pub spec fn Rounds.is_at_most(self, other: Rounds) -> Bool {
   every desk: Desk { @at(desk) <= other.at(desk) }
 }
+
+// Returns none if that would take any of the desks past the most rounds there can be.
+pub fn Rounds.adding(self, extra: Int, desks: [Desk]) -> Rounds? {
+  var rounds = self
+  for desk in desks {
+    rounds = rounds.setting(desk, try RoundCount.of(@at(desk) + extra))
+  }
+
+  rounds
+}
