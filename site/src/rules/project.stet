@@ -2,6 +2,7 @@
 import json { Json }
 import time { Date }
 import ./city { Desk }
+import ./filings { Scope }
 import ./rounds { Rounds }
 import ./route { Route }
 import ./score { Weights }
@@ -18,6 +19,8 @@ pub Milestone is Json
 pub data Project {
   key id: Int,
   name: Text,
+  // The size of the job, from which new routes and reviews take their fees.
+  scope: Scope = Scope {},
   filed_on: PlanDate,
   deadline: PlanDate? = none,
   // What has to have happened by the deadline.
