@@ -46,3 +46,7 @@ pub fn Project.date_of(self, day: Int) -> Date {
 pub fn Project.desks(self) -> List<Desk> {
   Desk.all.filter(desk => @routes.any(route => route.reviews.any(review => review.desk == desk)))
 }
+
+pub fn Project.title(self) -> Text {
+  if @name.is_blank() { "Untitled project" } else { @name.trim() }
+}

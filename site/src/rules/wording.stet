@@ -1,0 +1,26 @@
+// How figures are written. Port Alder is an American city, so they're the same in every browser.
+import time { Date }
+
+const months: List<Text> = [
+  "Jan", "Feb", "Mar", "Apr", "May", "Jun", "Jul", "Aug", "Sep", "Oct", "Nov", "Dec",
+]
+
+pub fn dollars(amount: Int) -> Text { "${amount.with_commas()}" }
+
+pub fn days(count: Int) -> Text { count.with_noun("day", "days") }
+
+pub fn points(tenths: Int) -> Text { "{tenths / 10}.{tenths % 10}" }
+
+pub fn month(date: Date) -> Text { months[date.month - 1] }
+
+pub fn short_date(date: Date) -> Text { "{month(date)} {date.day}" }
+
+pub fn long_date(date: Date) -> Text { "{short_date(date)}, {date.year}" }
+
+pub fn margin(spare_days: Int) -> Text {
+  if spare_days < 0 { "{days(-spare_days)} late" } else { "{days(spare_days)} to spare" }
+}
+
+expect dollars(1_234_500) == "$1,234,500"
+expect points(905) == "90.5" and points(7) == "0.7"
+expect margin(-1) == "1 day late" and margin(0) == "0 days to spare"

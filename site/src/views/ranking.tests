@@ -1,0 +1,27 @@
+import test_tabs { css }
+import ../helpers { open_project }
+import ../rules/fixtures { date, depot }
+import ../rules/project { Project }
+
+with test_tabs
+
+test "each lane has its route's place, score and dates" {
+  tab = open_project(depot())
+  expect tab.texts(css(".lane strong")) == ["Steady", "Quick"]
+  expect tab.texts(css(".lane .place")) == ["2", "1"]
+  expect tab.texts(css(".lane .score")) == ["66.6", "100.0"]
+  expect tab.texts(css(".to-ground")) == ["Apr 30", "Mar 31"]
+  expect tab.texts(css(".to-approval")) == ["Apr 30", "Apr 10"]
+  expect tab.attribute(css(".lane.route-b"), "style") == "translate: 0px -100%;"
+}
+
+test "the bars and the deadline are drawn on one 90-day calendar" {
+  tab = open_project(Project { ..depot(), deadline: date("2027-04-15") })
+  expect tab.texts(css(".months span")) == ["Apr", "May"]
+  expect tab.attribute(css(".months span", text: "Apr"), "style") == "left: 34.44%;"
+  expect tab.attribute(css(".route-b .to-ground"), "style") == "width: 33.33%;"
+  expect tab.attribute(css(".route-b .to-approval"), "style") == "width: 44.44%;"
+  expect tab.attribute(css(".lane.route-b .deadline-line"), "style") == "left: 50%;"
+  expect tab.texts(css(".lane .place")) == ["Out", "1"]
+  expect tab.texts(css(".lane .margin")) == ["15 days late", "5 days to spare"]
+}

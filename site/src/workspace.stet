@@ -1,0 +1,36 @@
+// The page's state: the saved projects, the one that's open, and all that follows from it.
+import json { Json }
+import locale
+import storage
+import time { Date }
+import ./rules/axis { Axis }
+import ./rules/comparison { compare }
+import ./rules/project { PlanDate, Project }
+import ./rules/samples { sample_projects }
+
+pub data Workspace { projects: List<Project> } where projects.size >= 1
+pub Workspace is Json
+
+var first_visit = Workspace { projects: sample_projects(today()) }
+
+live saved = storage.slot("workspace", @first_visit)
+
+// Each browser tab has its own open project, so that two can be set side by side.
+live open_id = storage.slot("open-project", 1, area: :session)
+
+pub live projects = @saved.value.projects
+pub live project = @projects.first_where(one => one.id == @open_id.value) else @projects[0]
+pub live comparison = compare(@project, @project.rounds)
+pub live ranking = @comparison.ranking()
+pub live axis = Axis(@project, @comparison)
+
+// A device whose clock is far out still gets a page, on which the date can be put right.
+fn today() -> PlanDate {
+  if locale.local_date(Clock.now()) is some(date) and PlanDate.of(date) is some(usable) {
+    return usable
+  }
+
+  Date { year: 2000, month: 1, day: 1 }
+}
+
+pub fn open(id: Int) { @open_id.set(id) }
