@@ -10,4 +10,21 @@
 
 h1 { display: flex; align-items: center; gap: 8px; min-height: 38px; font-size: 18px }
 .project-tabs { flex: 1 1 300px; min-width: 0; overflow-x: auto; border: 0; box-shadow: none }
-main { max-width: 1800px; margin: 0 auto; padding: 12px 16px 32px }
+
+main {
+  display: grid;
+  grid-template-columns: minmax(0, 1fr);
+  align-items: start;
+  gap: 12px;
+  max-width: 1900px;
+  margin: 0 auto;
+  padding: 12px 16px 32px;
+}
+
+.controls, .results { display: grid; grid-template-columns: minmax(0, 1fr); gap: 12px }
+
+/* The grid stays in view, so that an edit far down a column can be seen to move it. */
+@media screen and (width >= 900px) {
+  main { grid-template-columns: 380px minmax(0, 1fr) }
+  .controls { position: sticky; top: 12px; max-height: calc(100dvh - 24px); overflow-y: auto }
+}

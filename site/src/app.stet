@@ -2,6 +2,7 @@ import icons { Icon }
 import widgets/tabs
 import widgets/tooltips
 import ./views/ranking { Ranking }
+import ./views/rounds_grid { RoundsGrid }
 import ./workspace
 
 view Page() {
@@ -9,7 +10,8 @@ view Page() {
     <TopBar/>
     <tabs.Panel id="projects">
       <main key={workspace.project.id}>
-        <Ranking/>
+        <div class="controls"><RoundsGrid/></div>
+        <div class="results"><Ranking/></div>
       </main>
     </tabs.Panel>
     <tooltips.Tooltips/>

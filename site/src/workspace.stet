@@ -7,6 +7,10 @@ import ./rules/axis { Axis }
 import ./rules/comparison { compare }
 import ./rules/project { PlanDate, Project }
 import ./rules/samples { sample_projects }
+import ./rules/city { Desk }
+import ./rules/rounds { RoundCount, Rounds }
+import ./rules/route { Route }
+import ./rules/tipping { tipping_grid }
 
 pub data Workspace { projects: List<Project> } where projects.size >= 1
 pub Workspace is Json
@@ -22,6 +26,7 @@ pub live projects = @saved.value.projects
 pub live project = @projects.first_where(one => one.id == @open_id.value) else @projects[0]
 pub live comparison = compare(@project, @project.rounds)
 pub live ranking = @comparison.ranking()
+pub live grid = tipping_grid(@project)
 pub live axis = Axis(@project, @comparison)
 
 // A device whose clock is far out still gets a page, on which the date can be put right.
@@ -34,3 +39,21 @@ fn today() -> PlanDate {
 }
 
 pub fn open(id: Int) { @open_id.set(id) }
+
+pub fn route_at(position: Size?) -> Route? { @project.routes.get(try position) }
+
+// Changes the open project, and saves it.
+pub fn change(make_change: pure fn(edit Project)) {
+  id = @project.id
+  @saved.change(workspace => {
+    if edit workspace.projects.first_where(one => one.id == id) is some(found) {
+      make_change(edit found)
+    }
+  })
+}
+
+pub fn set_round(desk: Desk, round: RoundCount) {
+  change(it => it.rounds = it.rounds.setting(desk, round))
+}
+
+pub fn set_rounds(rounds: Rounds) { change(it => it.rounds = rounds) }
