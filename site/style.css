@@ -56,6 +56,20 @@ h1, h2, h3, h4, p, ol, ul, dl, dd { margin: 0 }
 .late { color: var(--late) }
 .clipped { min-width: 0; overflow: hidden; text-overflow: ellipsis; white-space: nowrap }
 
+/* A field that reads as plain text until it's pointed at. */
+input.quiet {
+  height: auto;
+  min-width: 0;
+  min-height: 0;
+  padding: 2px 4px;
+  border-color: transparent;
+  background: none;
+  box-shadow: none;
+  text-overflow: ellipsis;
+}
+
+input.quiet:is(:hover, :focus) { border-color: var(--input); background: var(--sheet) }
+
 .letter {
   display: inline-grid;
   flex: none;

@@ -3,6 +3,8 @@ import widgets/tabs
 import widgets/tooltips
 import ./views/ranking { Ranking }
 import ./views/rounds_grid { RoundsGrid }
+import ./views/project_header { ProjectHeader }
+import ./views/weights { WeightSliders }
 import ./workspace
 
 view Page() {
@@ -10,7 +12,8 @@ view Page() {
     <TopBar/>
     <tabs.Panel id="projects">
       <main key={workspace.project.id}>
-        <div class="controls"><RoundsGrid/></div>
+        <ProjectHeader/>
+        <div class="controls"><RoundsGrid/><WeightSliders/></div>
         <div class="results"><Ranking/></div>
       </main>
     </tabs.Panel>

@@ -10,6 +10,7 @@ import ./rules/samples { sample_projects }
 import ./rules/city { Desk }
 import ./rules/rounds { RoundCount, Rounds }
 import ./rules/route { Route }
+import ./rules/score { Measure, Weight }
 import ./rules/tipping { tipping_grid }
 
 pub data Workspace { projects: List<Project> } where projects.size >= 1
@@ -57,3 +58,7 @@ pub fn set_round(desk: Desk, round: RoundCount) {
 }
 
 pub fn set_rounds(rounds: Rounds) { change(it => it.rounds = rounds) }
+
+pub fn set_weight(measure: Measure, weight: Weight) {
+  change(it => it.weights.set(measure, weight))
+}

@@ -1,0 +1,33 @@
+import test_tabs { css }
+import ../helpers { open_project }
+import ../rules/fixtures { date, depot }
+import ../rules/project { Project }
+
+with test_tabs
+
+test "a deadline can be set, given to another milestone and cleared" {
+  tab = open_project(depot())
+  tab.type("Hard deadline", "2027-04-05")
+  expect tab.texts(css(".lane .margin")) == ["25 days late", "5 days late"]
+  tab.type("The deadline is for", "for groundbreaking")
+  expect tab.texts(css(".lane .margin")) == ["25 days late", "5 days to spare"]
+  tab.type("Hard deadline", "")
+  tab.focus("Project name")
+  expect tab.texts(css(".lane .place")) == ["2", "1"]
+  expect tab.value("Hard deadline") == ""
+}
+
+test "filing later moves every date, but not the deadline" {
+  tab = open_project(Project { ..depot(), deadline: date("2027-04-15") })
+  tab.type("File on", "2027-05-01")
+  expect tab.texts(css(".to-approval")) == ["Jun 30", "Jun 10"]
+  expect tab.texts(css(".lane .margin")) == ["76 days late", "56 days late"]
+}
+
+test "a filing date that's left blank or half typed goes back to the saved one" {
+  tab = open_project(depot())
+  tab.type("File on", each("", "0002-03-01"))
+  tab.focus("Project name")
+  expect tab.value("File on") == "2027-03-01"
+  expect tab.texts(css(".to-approval")) == ["Apr 30", "Apr 10"]
+}

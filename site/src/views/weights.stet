@@ -1,0 +1,32 @@
+import ../rules/score { Measure, Weight, points_on_offer }
+import ../rules/wording
+import ../workspace
+
+pub view WeightSliders() {
+  live weights = workspace.project.weights
+  live offer = points_on_offer(@weights)
+
+  <section class="panel weights" aria-label="Weights">
+    <div class="heading-row">
+      <h2 class="caption">"What matters to the developer"</h2>
+      <span class="hint">"Points of 100"</span>
+    </div>
+    for measure in Measure.all {
+      <label>
+        {measure.label}
+        <input
+          type="range"
+          min="0"
+          max="10"
+          aria-label="{measure.label} weight"
+          value={@weights.at(measure)}
+          on.input={workspace.set_weight(measure, value)}
+        />
+        <b>{wording.points(@offer.at(measure))}</b>
+      </label>
+    }
+    if Measure.all.all(measure => @weights.at(measure) == 0) {
+      <p class="hint">"With every weight at zero, the four count equally."</p>
+    }
+  </section>
+}
