@@ -1,10 +1,12 @@
 import icons { Icon }
 import widgets/tabs
+import widgets/toasts
 import widgets/tooltips
 import ./views/ranking { Ranking }
 import ./views/rounds_grid { RoundsGrid }
 import ./views/project_header { ProjectHeader }
 import ./views/weights { WeightSliders }
+import ./views/verdict { Verdict }
 import ./workspace
 
 view Page() {
@@ -14,9 +16,10 @@ view Page() {
       <main key={workspace.project.id}>
         <ProjectHeader/>
         <div class="controls"><RoundsGrid/><WeightSliders/></div>
-        <div class="results"><Ranking/></div>
+        <div class="results"><Verdict/><Ranking/></div>
       </main>
     </tabs.Panel>
+    <toasts.ToastList/>
     <tooltips.Tooltips/>
   </div>
 }

@@ -16,6 +16,8 @@ pub table Milestone | label: Str {
 
 pub Milestone is Json
 
+pub type Routes = List<Route> where it.size >= 1
+
 pub data Project {
   key id: Int,
   name: Text,
@@ -27,7 +29,7 @@ pub data Project {
   deadline_for: Milestone = :approval,
   weights: Weights = Weights { cost: 5, groundbreaking: 5, approval: 5, risk: 5 },
   rounds: Rounds = Rounds(),
-  routes: List<Route>,
+  routes: Routes,
 }
 
 pub Project is Json

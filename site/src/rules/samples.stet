@@ -19,7 +19,11 @@ pub fn sample_projects(today: PlanDate) -> List<Project> {
       ..draft_project(1, "Cannery Row Apartments", Scope { millions: 24 }, today),
       deadline: days_after(today, 150),
       weights: Weights { cost: 5, groundbreaking: 8, approval: 4, risk: 2 },
-      rounds: Rounds().setting(:zoning, 1).setting(:fire, 1).setting(:building, 1),
+      rounds: Rounds()
+        .setting(:zoning, 1)
+        .setting(:structural, 1)
+        .setting(:fire, 1)
+        .setting(:building, 1),
     },
     Project {
       ..draft_project(2, "Tidewater Labs", Scope { millions: 62 }, today),

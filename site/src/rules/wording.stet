@@ -21,6 +21,12 @@ pub fn margin(spare_days: Int) -> Text {
   if spare_days < 0 { "{days(-spare_days)} late" } else { "{days(spare_days)} to spare" }
 }
 
+pub fn listed(items: [Text], conjunction: Str) -> Text {
+  if items.size < 2 { return items.join("") }
+  "{items[..items.size - 1].join(", ")} {conjunction} {items[items.size - 1]}"
+}
+
+expect listed(["a"], "or") == "a" and listed(["a", "b", "c"], "or") == "a, b or c"
 expect dollars(1_234_500) == "$1,234,500"
 expect points(905) == "90.5" and points(7) == "0.7"
 expect margin(-1) == "1 day late" and margin(0) == "0 days to spare"

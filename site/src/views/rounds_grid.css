@@ -1,4 +1,4 @@
-h2 { font-size: 19px }
+h2 { font: 700 20px/1.3 var(--font-heading) }
 
 .grid { border: 0; border-radius: 0; background: none; --row-background: transparent }
 .grid :global(table) { width: 100%; min-width: 0; table-layout: fixed }
@@ -22,6 +22,7 @@ h2 { font-size: 19px }
   display: grid;
   grid-template-columns: 1fr;
   place-items: center;
+  align-content: center;
   height: 28px;
   min-height: 0;
   border-radius: 4px;
