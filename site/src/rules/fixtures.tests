@@ -1,7 +1,8 @@
-// A project that's small enough to work out by hand.
+// A project that's small enough to work out by hand, and a way to generate routes.
 import time { Date }
+import ./city { Desk }
 import ./project { PlanDate, Project }
-import ./review { Review }
+import ./review { Review, max_reviews }
 import ./route { Fee, Route }
 import ./score { Weights }
 
@@ -79,4 +80,35 @@ pub fn depot() -> Project {
     weights: Weights { cost: 0, groundbreaking: 0, approval: 10, risk: 0 },
     routes: [steady(), quick()],
   }
+}
+
+// Generated ids rarely match, so each bit of `waits` makes the review wait on one of the eight
+// before it.
+pub data Sketch {
+  desk: Desk,
+  first_days: u8,
+  round_days: u8,
+  price: u8,
+  waits: u8,
+  gates_ground: Bool,
+}
+
+pub fn sketched_route(first: Sketch, rest: [Sketch]) -> Route {
+  var reviews = List<Review>()
+  for id, sketch in [first] + rest[..min(rest.size, max_reviews - 1)] {
+    earlier = List.filled_by(min(id, 8), back => id - 1 - back)
+    reviews.push(Review {
+      id,
+      name: "Review {id}",
+      desk: sketch.desk,
+      first_days: sketch.first_days,
+      round_days: sketch.round_days,
+      round_fee: sketch.price,
+      round_exposure: sketch.price,
+      waits_on: earlier.filter(other => (sketch.waits >> (other % 8)) & 1 == 1),
+      gates_ground: sketch.gates_ground,
+    })
+  }
+
+  Route { ..steady(), reviews }
 }

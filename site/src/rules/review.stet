@@ -39,6 +39,10 @@ fn is_in_order(reviews: [Review]) -> Bool {
   true
 }
 
+pub fn Review.title(self) -> Text {
+  if @name.is_blank() { @desk.label } else { @name.trim() }
+}
+
 pub fn Review.waits_for(self, other: Review) -> Bool { @waits_on.has(other.id) }
 
 // The days from the review's start to its approval, with all its corrections.

@@ -1,5 +1,6 @@
 // How figures are written. Port Alder is an American city, so they're the same in every browser.
 import time { Date }
+import ./score { Measure }
 
 const months: List<Text> = [
   "Jan", "Feb", "Mar", "Apr", "May", "Jun", "Jul", "Aug", "Sep", "Oct", "Nov", "Dec",
@@ -8,6 +9,10 @@ const months: List<Text> = [
 pub fn dollars(amount: Int) -> Text { "${amount.with_commas()}" }
 
 pub fn days(count: Int) -> Text { count.with_noun("day", "days") }
+
+pub fn figure(measure: Measure, amount: Int) -> Text {
+  if measure is :cost | :risk { dollars(amount) } else { days(amount) }
+}
 
 pub fn points(tenths: Int) -> Text { "{tenths / 10}.{tenths % 10}" }
 

@@ -4,6 +4,7 @@ import ../rules/route { Route }
 import ../rules/wording
 import ../workspace
 import ./marks { DeadlineLine, LetterMark }
+import ./score { ScoreButton }
 
 pub view Ranking() {
   <section class="panel" aria-label="Ranking and timelines">
@@ -58,7 +59,7 @@ view Lane(route: Route, outcome: Outcome, place: Int, shift: Int) {
         <span class="margin hint" class.late={@is_late}>{wording.margin(spare)}</span>
       }
     </div>
-    <span class="score">{wording.points(outcome.score.total)}</span>
+    <ScoreButton route={route} outcome={outcome}/>
     <Track forecast={outcome.forecast}/>
   </li>
 }

@@ -1,0 +1,20 @@
+import ./comparison { compare }
+import ./fixtures { Sketch, depot, sketched_route, steady }
+import ./project { Project }
+
+test "the chain changes when corrections make another review the longer one" {
+  expect breakdown(steady(), Rounds(), :approval).map(item => item.name) == ["Zoning", "Frame"]
+  expect breakdown(steady(), Rounds().setting(:fire, 4), :approval)
+    == [Item { name: "Zoning", amount: 20 }, Item { name: "Fire", amount: 50 }]
+}
+
+test "the items add up to the figure" (
+  first: Sketch,
+  rest: List<Sketch>,
+  rounds: Rounds,
+  measure: Measure,
+) {
+  route = sketched_route(first, rest)
+  figures = compare(Project { ..depot(), routes: [route] }, rounds).outcomes[0].forecast.figures
+  expect breakdown(route, rounds, measure).sum(item => item.amount) == figures.at(measure)
+}

@@ -1,0 +1,35 @@
+import test_tabs { css }
+import ../helpers { open_project }
+import ../rules/fixtures { date, depot }
+import ../rules/project { Project }
+import ../rules/score { Weights }
+
+with test_tabs
+
+test "a score opens into parts that add up to it, and so does each figure" {
+  weights = Weights { cost: 1, groundbreaking: 2, approval: 3, risk: 4 }
+  tab = open_project(Project { ..depot(), weights })
+  tab.click("Zoning, 1 round")
+  tab.click(css(".lane.route-a .score"))
+  expect tab.texts(css(".points tbody tr > *")).chunks(5).map(row => row.join("|")) == [
+    "Cost|$10,500|$10,500|10.0|10.0",
+    "Groundbreaking|70 days|40 days|20.0|11.4",
+    "Final approval|70 days|50 days|30.0|21.4",
+    "Risk|$1,000|$1,000|40.0|40.0",
+    "Score|||100.0|82.8",
+  ]
+  expect tab.texts(css(".sums dd")) == [
+    "Flat fees $9,000 + First reviews $1,000 + Rechecks $500 = $10,500",
+    "Zoning 30 days + Frame 40 days = 70 days",
+    "Zoning 30 days + Frame 40 days = 70 days",
+    "Exposure at filing $1,000 + Added by corrections $0 = $1,000",
+  ]
+  tab.click("Close")
+  expect tab.texts(css(".lane.route-a .score")) == ["82.8"]
+}
+
+test "a late route's score says that it can't win" {
+  tab = open_project(Project { ..depot(), deadline: date("2027-04-15") })
+  tab.click(css(".lane.route-a .score"))
+  expect tab.is_visible("It misses the deadline, so it can't win whatever it scores.")
+}
