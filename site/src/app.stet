@@ -7,6 +7,7 @@ import ./views/rounds_grid { RoundsGrid }
 import ./views/project_header { ProjectHeader }
 import ./views/weights { WeightSliders }
 import ./views/verdict { Verdict }
+import ./views/routes { Routes }
 import ./workspace
 
 view Page() {
@@ -16,7 +17,7 @@ view Page() {
       <main key={workspace.project.id}>
         <ProjectHeader/>
         <div class="controls"><RoundsGrid/><WeightSliders/></div>
-        <div class="results"><Verdict/><Ranking/></div>
+        <div class="results"><Verdict/><Ranking/><Routes/></div>
       </main>
     </tabs.Panel>
     <toasts.ToastList/>

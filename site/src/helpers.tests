@@ -9,3 +9,8 @@ pub fn open_project(project: Project) -> BrowserTab {
   tab.store(:local, "workspace", json.encode(Workspace { projects: [project] }))
   tab
 }
+
+pub fn enter(tab: BrowserTab, field: Str, text: Str) {
+  tab.type(field, text)
+  tab.press("enter")
+}

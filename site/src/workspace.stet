@@ -9,7 +9,7 @@ import ./rules/project { PlanDate, Project }
 import ./rules/samples { sample_projects }
 import ./rules/city { Desk }
 import ./rules/rounds { RoundCount, Rounds }
-import ./rules/route { Route }
+import ./rules/route { Fee, Letter, Route }
 import ./rules/score { Measure, Weight }
 import ./rules/tipping { tipping_grid }
 
@@ -61,4 +61,22 @@ pub fn set_rounds(rounds: Rounds) { change(it => it.rounds = rounds) }
 
 pub fn set_weight(measure: Measure, weight: Weight) {
   change(it => it.weights.set(measure, weight))
+}
+
+pub fn change_route(letter: Letter, make_change: pure fn(edit Route)) {
+  change(it => {
+    if edit it.routes.first_where(route => route.letter == letter) is some(found) {
+      make_change(edit found)
+    }
+  })
+}
+
+pub fn change_fee(letter: Letter, id: Int, make_change: pure fn(edit Fee)) {
+  change_route(letter, route => {
+    if edit route.fees.first_where(fee => fee.id == id) is some(found) { make_change(edit found) }
+  })
+}
+
+pub fn remove_fee(letter: Letter, id: Int) {
+  change_route(letter, route => route.fees.retain(fee => fee.id != id))
 }

@@ -1,0 +1,29 @@
+// Fields for dollars and days. An entry that can't be used is turned down, with the reason.
+import widgets/toasts
+import ../rules/city { Days, Dollars }
+
+fn read_whole(text: Str) -> Int? { text.replace(",", "").trim().to_int() }
+
+fn read_dollars(text: Str) -> Dollars? { Dollars.of(try read_whole(text.replace("$", ""))) }
+
+fn read_days(text: Str) -> Days? { Days.of(try read_whole(text)) }
+
+pub view DollarField(amount: Dollars, on.enter: Dollars, ...input) {
+  fn enter(text: Str) {
+    dollars = read_dollars(text)
+      else return toasts.show("Enter whole dollars, from 0 to 999,999,999.", kind: :error)
+    on.enter(dollars)
+  }
+
+  <input inputmode="numeric" value="${amount.with_commas()}" on.change={enter(value)} .../>
+}
+
+pub view DayField(days: Days, on.enter: Days, ...input) {
+  fn enter(text: Str) {
+    count =
+      read_days(text) else return toasts.show("Enter whole days, from 0 to 999.", kind: :error)
+    on.enter(count)
+  }
+
+  <input inputmode="numeric" value="{days}" on.change={enter(value)} .../>
+}

@@ -1,0 +1,98 @@
+// The routes in adjacent columns, where each is edited.
+import ../rules/comparison { Forecast, Outcome }
+import ../rules/route { Route }
+import ../rules/score { Measure }
+import ../rules/tipping { leading_stretches }
+import ../rules/wording
+import ../workspace
+import ./fees { Exposure, Fees }
+import ./marks { LetterMark }
+import ./score as score_view { ScoreButton }
+
+pub view Routes() {
+  <section class="panel" aria-label="Routes">
+    <div class="heading-row">
+      <h2 class="caption">"The routes, side by side"</h2>
+    </div>
+    <div class="routes" tabindex="-1">
+      for position, route in workspace.project.routes {
+        outcome = workspace.comparison.outcomes.get(position) else continue
+        <RouteColumn route={route} position={position} outcome={outcome}/>
+      }
+    </div>
+  </section>
+}
+
+view RouteColumn(route: Route, position: Size, outcome: Outcome) {
+  live is_winner = workspace.comparison.winner == position
+
+  <article
+    class="route route-{route.letter.name}"
+    class.is-winner={@is_winner}
+    aria-label={route.title()}
+  >
+    <header>
+      <div>
+        <LetterMark letter={route.letter}/>
+        <input
+          class="quiet"
+          aria-label="Name of route {route.letter.label}"
+          placeholder="Route {route.letter.label}"
+          value={route.name}
+          on.change={workspace.change_route(route.letter, it => it.name = copy value)}
+        />
+      </div>
+      <div>
+        <span class="standing" class.late={outcome.forecast.is_late()}>
+          if @is_winner {
+            "Wins"
+          } else if outcome.forecast.spare_days is some(spare) and spare < 0 {
+            "Out, {wording.margin(spare)}"
+          } else if workspace.ranking.find(position) is some(place) {
+            "Ranks {place + 1} of {workspace.ranking.size}"
+          }
+        </span>
+        <ScoreButton route={route} outcome={outcome}/>
+      </div>
+    </header>
+    <Figures forecast={outcome.forecast}/>
+    <Leads position={position}/>
+    <Fees route={route}/>
+    <Exposure route={route}/>
+  </article>
+}
+
+view Figures(forecast: Forecast) {
+  <dl class="figures">
+    for measure in Measure.all {
+      amount = forecast.figures.at(measure)
+      is_best = amount == workspace.comparison.best.at(measure) and not forecast.is_late()
+      <div class.is-best={is_best}>
+        <dt>{measure.label}</dt>
+        <dd>
+          if is_best { <small>"best "</small> }
+          {wording.figure(measure, amount)}
+        </dd>
+      </div>
+    }
+  </dl>
+}
+
+view Leads(position: Size) {
+  live stretches = leading_stretches(workspace.grid, position)
+
+  <section class="leads">
+    <h3 class="caption">"Leads on rounds"</h3>
+    if @stretches.is_empty() { <p class="hint">"No one desk puts it ahead."</p> }
+    <ul>
+      for at, stretch in @stretches key at {
+        <li>
+          "{stretch.desk.label} "
+          <b>
+            "{stretch.first}" if stretch.last > stretch.first { "–{stretch.last}" }
+          </b>
+        </li>
+      }
+    </ul>
+  </section>
+}

@@ -1,0 +1,29 @@
+import test_tabs { css }
+import ../helpers { enter, open_project }
+import ../rules/fixtures { date, depot }
+import ../rules/project { Project }
+
+with test_tabs
+
+test "each column has its route's figures, and the rounds on which it leads" {
+  tab = open_project(depot())
+  expect tab.texts(css(".standing")) == ["Ranks 2 of 2", "Wins"]
+  expect tab.texts(css(".route-a .figures dd"))
+    == ["best $10,000", "60 days", "60 days", "best $1,000"]
+  expect tab.texts(css(".route-b .figures dd"))
+    == ["$20,000", "best 30 days", "best 40 days", "$4,000"]
+  expect tab.texts(css(".route-a .leads li")) == ["Structural 2–6"]
+  expect tab.texts(css(".route-b .leads li")) == ["Zoning 0–6", "Structural 0–1", "Fire 0–6"]
+}
+
+test "a late route's column says that it's out" {
+  tab = open_project(Project { ..depot(), deadline: date("2027-04-15") })
+  expect tab.texts(css(".standing")) == ["Out, 15 days late", "Wins"]
+  expect tab.has_text(css(".route-a .leads"), "No one desk puts it ahead.")
+}
+
+test "a route goes by its letter if its name is cleared" {
+  tab = open_project(depot())
+  enter(tab, "Name of route B", " ")
+  expect tab.texts(css(".headline")) == ["Route B wins"]
+}
