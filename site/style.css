@@ -56,6 +56,10 @@ h1, h2, h3, h4, p, ol, ul, dl, dd { margin: 0 }
 .late { color: var(--late) }
 .clipped { min-width: 0; overflow: hidden; text-overflow: ellipsis; white-space: nowrap }
 
+.legend, .legend span { display: flex; flex-wrap: wrap; align-items: center; gap: 2px 6px }
+.legend { column-gap: 14px }
+.swatch { width: 14px; height: 9px; border-radius: 2px }
+
 /* A field that reads as plain text until it's pointed at. */
 input.quiet {
   height: auto;

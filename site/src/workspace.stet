@@ -8,6 +8,7 @@ import ./rules/comparison { compare }
 import ./rules/project { PlanDate, Project }
 import ./rules/samples { sample_projects }
 import ./rules/city { Desk }
+import ./rules/review { Review }
 import ./rules/rounds { RoundCount, Rounds }
 import ./rules/route { Fee, Letter, Route }
 import ./rules/score { Measure, Weight }
@@ -79,4 +80,15 @@ pub fn change_fee(letter: Letter, id: Int, make_change: pure fn(edit Fee)) {
 
 pub fn remove_fee(letter: Letter, id: Int) {
   change_route(letter, route => route.fees.retain(fee => fee.id != id))
+}
+
+pub fn change_review(letter: Letter, id: Int, make_change: pure fn(edit Review)) {
+  change_route(letter, route => {
+    var reviews: List<Review> = route.reviews
+    if edit reviews.first_where(review => review.id == id) is some(found) {
+      make_change(edit found)
+    }
+
+    route.reviews = reviews
+  })
 }

@@ -1,6 +1,4 @@
-.legend, .legend span { display: flex; flex-wrap: wrap; align-items: center; gap: 2px 6px }
-.legend { column-gap: 14px }
-.swatch { width: 14px; height: 9px; border-radius: 2px; background: var(--muted-foreground) }
+.swatch { background: var(--muted-foreground) }
 .swatch.pale { opacity: 0.35 }
 .swatch.line { width: 2px; height: 13px; background: var(--late) }
 

@@ -7,12 +7,14 @@ import ../rules/wording
 import ../workspace
 import ./fees { Exposure, Fees }
 import ./marks { LetterMark }
+import ./reviews { ReviewLegend, ReviewList }
 import ./score as score_view { ScoreButton }
 
 pub view Routes() {
   <section class="panel" aria-label="Routes">
     <div class="heading-row">
       <h2 class="caption">"The routes, side by side"</h2>
+      <ReviewLegend/>
     </div>
     <div class="routes" tabindex="-1">
       for position, route in workspace.project.routes {
@@ -57,6 +59,7 @@ view RouteColumn(route: Route, position: Size, outcome: Outcome) {
     </header>
     <Figures forecast={outcome.forecast}/>
     <Leads position={position}/>
+    <ReviewList route={route} schedule={outcome.forecast.schedule}/>
     <Fees route={route}/>
     <Exposure route={route}/>
   </article>

@@ -1,0 +1,63 @@
+// The fields of one review, which open in its route's column.
+import ../rules/city { Desk }
+import ../rules/review { Review }
+import ../rules/route { Route }
+import ../workspace
+import ./entries { DayField, DollarField }
+
+pub view ReviewEditor(route: Route, review: Review) {
+  fn change(make_change: pure fn(edit Review)) {
+    workspace.change_review(route.letter, review.id, make_change)
+  }
+
+  <div class="editor" role="group" aria-label="Editing {review.title()}">
+    <input
+      aria-label="Name of the review"
+      placeholder={review.desk.label}
+      value={review.name}
+      on.change={change(it => it.name = copy value)}
+    />
+    <select aria-label="Desk" value={review.desk} on.change={change(it => it.desk = value)}>
+      for desk in Desk.all { <option value={desk.name}>"{desk.label} desk"</option> }
+    </select>
+    <div class="terms">
+      <span></span><small>"First review"</small><small>"Each round"</small>
+      <span>"Days"</span>
+      <DayField
+        aria-label="Days for the first review"
+        days={review.first_days}
+        on.enter={change(it => it.first_days = value)}
+      />
+      <DayField
+        aria-label="Days for each round"
+        days={review.round_days}
+        on.enter={change(it => it.round_days = value)}
+      />
+      <span>"Fee"</span>
+      <DollarField
+        aria-label="Fee for the first review"
+        amount={review.fee}
+        on.enter={change(it => it.fee = value)}
+      />
+      <DollarField
+        aria-label="Fee for each round"
+        amount={review.round_fee}
+        on.enter={change(it => it.round_fee = value)}
+      />
+      <span class="two-wide">"Redesign exposure"</span>
+      <DollarField
+        aria-label="Exposure for each round"
+        amount={review.round_exposure}
+        on.enter={change(it => it.round_exposure = value)}
+      />
+    </div>
+    <label>
+      <input
+        type="checkbox"
+        checked={review.gates_ground}
+        on.change={change(it => it.gates_ground = checked)}
+      />
+      "Needed to break ground"
+    </label>
+  </div>
+}
