@@ -1,4 +1,4 @@
 section { gap: 6px }
-label { grid-template-columns: 108px minmax(0, 1fr) 40px; align-items: center; gap: 8px; font-weight: 400 }
+label { display: grid; grid-template-columns: 108px minmax(0, 1fr) 40px; align-items: center; gap: 8px; font-weight: 400 }
 input { width: 100%; height: 22px; min-height: 0; margin: 0 }
 b { text-align: right }
