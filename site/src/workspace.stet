@@ -8,7 +8,9 @@ import ./rules/comparison { compare }
 import ./rules/project { PlanDate, Project }
 import ./rules/samples { sample_projects }
 import ./rules/city { Desk }
-import ./rules/review { Review }
+import ./rules/review { Review, Reviews }
+import ./rules/filings { city_review }
+import ./rules/waiting { with_waits, without_review }
 import ./rules/rounds { RoundCount, Rounds }
 import ./rules/route { Fee, Letter, Route }
 import ./rules/score { Measure, Weight }
@@ -90,5 +92,25 @@ pub fn change_review(letter: Letter, id: Int, make_change: pure fn(edit Review))
     }
 
     route.reviews = reviews
+  })
+}
+
+pub fn add_review(letter: Letter, desk: Desk) {
+  scope = @project.scope
+  change_route(letter, route => {
+    review = city_review(scope, route.unused_review_id(), "{desk.label} review", desk)
+    route.reviews = Reviews.of(copy route.reviews + [review]) else return
+  })
+}
+
+pub fn remove_review(letter: Letter, id: Int) {
+  change_route(letter, route => {
+    route.reviews = without_review(route.reviews, id) else return
+  })
+}
+
+pub fn set_waits(letter: Letter, id: Int, waits_on: [Int]) {
+  change_route(letter, route => {
+    route.reviews = with_waits(route.reviews, id, waits_on) else return
   })
 }

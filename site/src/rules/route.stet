@@ -53,3 +53,5 @@ pub fn Route.round_exposure(self, rounds: Rounds) -> Int {
 pub fn Route.risk(self, rounds: Rounds) -> Int { @exposure + @round_exposure(rounds) }
 
 pub fn Route.unused_fee_id(self) -> Int { (@fees.map(fee => fee.id).max() else 0) + 1 }
+
+pub fn Route.unused_review_id(self) -> Int { (@reviews.map(review => review.id).max() else 0) + 1 }

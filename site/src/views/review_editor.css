@@ -5,3 +5,6 @@ label { font-size: 12px; font-weight: 400 }
 .terms { display: grid; grid-template-columns: 32px 1fr 1fr; align-items: center; gap: 3px 4px }
 .terms small { font-size: 11px; color: var(--muted-foreground); text-align: right }
 .two-wide { grid-column: span 2 }
+
+.editor :global(:is(.multi-select, .multi-select input, .chip)) { font-size: 12px }
+.editor :global(.multi-select input) { flex-basis: 100% }

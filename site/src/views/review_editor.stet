@@ -1,7 +1,10 @@
 // The fields of one review, which open in its route's column.
+import text_search
+import widgets/combobox
 import ../rules/city { Desk }
 import ../rules/review { Review }
 import ../rules/route { Route }
+import ../rules/waiting { possible_waits }
 import ../workspace
 import ./entries { DayField, DollarField }
 
@@ -51,6 +54,7 @@ pub view ReviewEditor(route: Route, review: Review) {
         on.enter={change(it => it.round_exposure = value)}
       />
     </div>
+    <WaitsField route={route} review={review}/>
     <label>
       <input
         type="checkbox"
@@ -59,5 +63,42 @@ pub view ReviewEditor(route: Route, review: Review) {
       />
       "Needed to break ground"
     </label>
+    <button
+      class="small"
+      disabled={route.reviews.size == 1}
+      on.click={workspace.remove_review(route.letter, review.id)}
+    >
+      "Remove this review"
+    </button>
   </div>
+}
+
+fn option_for(review: Review) -> combobox.Option {
+  combobox.Option { value: "{review.id}", label: review.title() }
+}
+
+view WaitsField(route: Route, review: Review) {
+  var search = ""
+  live chosen = route.reviews.filter(other => review.waits_for(other))
+  live offered = possible_waits(route.reviews, review.id)
+    .filter(other => text_search.contains(other.title(), @search))
+
+  fn choose(options: [combobox.Option]) {
+    workspace.set_waits(
+      route.letter,
+      review.id,
+      options.filter_map(option => option.value.to_int()),
+    )
+  }
+
+  <label for="waits-{route.letter.name}">"Waits on"</label>
+  <combobox.MultiSelect
+    id="waits-{route.letter.name}"
+    placeholder="Pick a review"
+    chosen={@chosen.map(option_for)}
+    options={@offered.map(option_for)}
+    no_options="No match that it could wait on"
+    on.search={@search = value}
+    on.change={choose(value)}
+  />
 }

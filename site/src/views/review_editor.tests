@@ -44,3 +44,45 @@ test "moving a review to another desk gives that desk a row of the grid" {
   tab.type("Desk", "Landmarks desk")
   expect tab.texts(css(".rounds tbody tr > :first-child")) == ["Zoning", "Structural", "Landmarks"]
 }
+
+test "two reviews' days are added only while one waits on the other" {
+  tab = open_project(depot())
+  tab.click("Frame, route A")
+  tab.type("Waits on", "fi")
+  tab.click(css("[role=option]", text: "Fire"))
+  expect figures_of_steady(tab)[2] == "70 days"
+  expect tab.texts(css(".route-a .waits"))
+    == ["from filing", "after Zoning", "after Zoning and Fire"]
+  expect tab.is_focused("Waits on")
+  tab.click("Remove: Fire")
+  expect figures_of_steady(tab)[2] == "60 days"
+}
+
+test "a wait that would make a circle isn't offered" {
+  tab = open_project(depot())
+  tab.click("Zoning, route B")
+  tab.type("Waits on", "Frame")
+  expect tab.has_text(css("body"), "No match that it could wait on")
+}
+
+test "a new review opens on the city's terms" {
+  tab = open_project(depot())
+  tab.click("Add a review to Steady")
+  tab.click("Public works review")
+  expect tab.value("Days for the first review") == "42"
+  expect figures_of_steady(tab)[0] == "$12,600"
+}
+
+test "reviews can be removed, down to the last" {
+  tab = open_project(depot())
+  for name in ["Frame", "Zoning"] {
+    tab.click("{name}, route A")
+    tab.click("Remove this review")
+  }
+
+  expect figures_of_steady(tab)[2] == "10 days"
+  tab.click("Fire, route A")
+  expect tab.is_disabled("Remove this review")
+  tab.click("Needed to break ground")
+  expect tab.is_visible("None is marked as needed to break ground, so they all are.")
+}

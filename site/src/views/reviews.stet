@@ -1,7 +1,9 @@
 // A route's reviews, each with its bar on the project's calendar.
 import icons { Icon }
+import widgets/menus
+import ../rules/city { Desk }
 import ../rules/breakdown { chain_to_approval }
-import ../rules/review { Review }
+import ../rules/review { Review, max_reviews }
 import ../rules/route { Route }
 import ../rules/schedule { Schedule, Span }
 import ../rules/wording
@@ -13,9 +15,24 @@ pub view ReviewList(route: Route, schedule: Schedule) {
   var open_id: Int? = none
   live critical_ids = chain_to_approval(route.reviews, schedule).map(review => review.id)
 
+  fn add_review(desk: Desk) {
+    @open_id = route.unused_review_id()
+    workspace.add_review(route.letter, desk)
+  }
+
   <section class="reviews" tabindex="-1">
     <div class="heading-row">
       <h3 class="caption">"Reviews"</h3>
+      <menus.Menu
+        class="link"
+        aria-label="Add a review to {route.title()}"
+        disabled={route.reviews.size == max_reviews}
+      >
+        view label() { "Add" }
+        for desk in Desk.all {
+          <menus.MenuItem on.click={add_review(desk)}>"{desk.label} review"</menus.MenuItem>
+        }
+      </menus.Menu>
     </div>
     for at, review in route.reviews {
       span = schedule.spans.get(at) else continue

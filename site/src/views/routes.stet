@@ -2,7 +2,7 @@
 import ../rules/comparison { Forecast, Outcome }
 import ../rules/route { Route }
 import ../rules/score { Measure }
-import ../rules/tipping { leading_stretches }
+import ../rules/tipping { Stretch, leading_stretches }
 import ../rules/wording
 import ../workspace
 import ./fees { Exposure, Fees }
@@ -19,18 +19,29 @@ pub view Routes() {
     <div class="routes" tabindex="-1">
       for position, route in workspace.project.routes {
         outcome = workspace.comparison.outcomes.get(position) else continue
-        <RouteColumn route={route} position={position} outcome={outcome}/>
+        place = workspace.ranking.find(position) else continue
+        <RouteColumn
+          route={route}
+          outcome={outcome}
+          place={place}
+          is_winner={workspace.comparison.winner == position}
+          stretches={leading_stretches(workspace.grid, position)}
+        />
       }
     </div>
   </section>
 }
 
-view RouteColumn(route: Route, position: Size, outcome: Outcome) {
-  live is_winner = workspace.comparison.winner == position
-
+view RouteColumn(
+  route: Route,
+  outcome: Outcome,
+  place: Int,
+  is_winner: Bool,
+  stretches: List<Stretch>,
+) {
   <article
     class="route route-{route.letter.name}"
-    class.is-winner={@is_winner}
+    class.is-winner={is_winner}
     aria-label={route.title()}
   >
     <header>
@@ -46,11 +57,11 @@ view RouteColumn(route: Route, position: Size, outcome: Outcome) {
       </div>
       <div>
         <span class="standing" class.late={outcome.forecast.is_late()}>
-          if @is_winner {
+          if is_winner {
             "Wins"
           } else if outcome.forecast.spare_days is some(spare) and spare < 0 {
             "Out, {wording.margin(spare)}"
-          } else if workspace.ranking.find(position) is some(place) {
+          } else {
             "Ranks {place + 1} of {workspace.ranking.size}"
           }
         </span>
@@ -58,7 +69,7 @@ view RouteColumn(route: Route, position: Size, outcome: Outcome) {
       </div>
     </header>
     <Figures forecast={outcome.forecast}/>
-    <Leads position={position}/>
+    <Leads stretches={stretches}/>
     <ReviewList route={route} schedule={outcome.forecast.schedule}/>
     <Fees route={route}/>
     <Exposure route={route}/>
@@ -81,14 +92,12 @@ view Figures(forecast: Forecast) {
   </dl>
 }
 
-view Leads(position: Size) {
-  live stretches = leading_stretches(workspace.grid, position)
-
+view Leads(stretches: List<Stretch>) {
   <section class="leads">
     <h3 class="caption">"Leads on rounds"</h3>
-    if @stretches.is_empty() { <p class="hint">"No one desk puts it ahead."</p> }
+    if stretches.is_empty() { <p class="hint">"No one desk puts it ahead."</p> }
     <ul>
-      for at, stretch in @stretches key at {
+      for at, stretch in stretches key at {
         <li>
           "{stretch.desk.label} "
           <b>

@@ -1,0 +1,46 @@
+// Changes to which reviews wait on which.
+import ./review { Review, Reviews }
+
+// The reviews that this one could wait on without making a circle.
+pub fn possible_waits(reviews: Reviews, id: Int) -> List<Review> {
+  var downstream: List<Int> = [id]
+  for review in reviews {
+    if review.waits_on.any(other => downstream.has(other)) { downstream.push(review.id) }
+  }
+
+  reviews.filter(review => not downstream.has(review.id))
+}
+
+// Returns none if the reviews would then wait on each other in a circle.
+pub fn with_waits(reviews: Reviews, id: Int, waits_on: [Int]) -> Reviews? {
+  put_in_order(reviews.map(review => if review.id == id {
+    Review { ..review, waits_on }
+  } else {
+    review
+  }))
+}
+
+// Moves a review down only as far as it has to go to follow all that it waits on.
+fn put_in_order(take unplaced: List<Review>) -> Reviews? {
+  var placed = List<Review>()
+  while not unplaced.is_empty() {
+    ready = try unplaced.find_where(review => not unplaced.any(other => review.waits_for(other)))
+    placed.push(unplaced.remove(ready))
+  }
+
+  Reviews.of(placed)
+}
+
+// Whatever waited on the removed review now waits on what that one did, so the rest keep their
+// sequence. Returns none for a route's only review.
+pub fn without_review(reviews: Reviews, id: Int) -> Reviews? {
+  removed = try reviews.first_where(review => review.id == id)
+  var rest = reviews.filter(review => review.id != id)
+  for edit review in rest {
+    if not review.waits_for(removed) { continue }
+    review.waits_on.retain(other => other != id and not removed.waits_on.has(other))
+    review.waits_on.extend(removed.waits_on)
+  }
+
+  Reviews.of(rest)
+}
