@@ -10,6 +10,8 @@
 
 h1 { display: flex; align-items: center; gap: 8px; min-height: 38px; font-size: 18px }
 .project-tabs { flex: 1 1 300px; min-width: 0; overflow-x: auto; border: 0; box-shadow: none }
+.tools { display: flex; gap: 2px }
+.alert { grid-column: 1 / -1 }
 
 main {
   display: grid;

@@ -1,4 +1,5 @@
 import icons { Icon }
+import widgets/shortcuts
 import widgets/tabs
 import widgets/toasts
 import widgets/tooltips
@@ -8,13 +9,21 @@ import ./views/project_header { ProjectHeader }
 import ./views/weights { WeightSliders }
 import ./views/verdict { Verdict }
 import ./views/routes { Routes }
+import ./views/history_buttons { HistoryButtons, commands, run }
 import ./workspace
 
 view Page() {
-  <div>
+  var listener = shortcuts.Listener()
+
+  <div on.keydown={if @listener.press(event, commands) is some(command) { run(command) }}>
     <TopBar/>
     <tabs.Panel id="projects">
       <main key={workspace.project.id}>
+        if workspace.is_unreadable {
+          <p class="alert warning">
+            "Your saved projects couldn't be read, so these are the samples."
+          </p>
+        }
         <ProjectHeader/>
         <div class="controls"><RoundsGrid/><WeightSliders/></div>
         <div class="results"><Verdict/><Ranking/><Routes/></div>
@@ -42,5 +51,8 @@ view TopBar() {
         }
       }
     </tabs.Tabs>
+    <div class="tools">
+      <HistoryButtons/>
+    </div>
   </header>
 }

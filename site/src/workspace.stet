@@ -3,6 +3,7 @@ import json { Json }
 import locale
 import storage
 import time { Date }
+import extra/undo
 import ./rules/axis { Axis }
 import ./rules/comparison { compare }
 import ./rules/project { PlanDate, Project }
@@ -20,11 +21,18 @@ pub data Workspace { projects: List<Project> } where projects.size >= 1
 pub Workspace is Json
 
 var first_visit = Workspace { projects: sample_projects(today()) }
+var history = undo.History<Workspace>.new(max_steps: 100)
+var sliding: Measure? = none
 
-live saved = storage.slot("workspace", @first_visit)
+// Undo puts back the whole workspace, so it mustn't reach back past another tab's change.
+live saved = storage.slot("workspace", @first_visit, on.outside_change: @history.clear())
 
 // Each browser tab has its own open project, so that two can be set side by side.
 live open_id = storage.slot("open-project", 1, area: :session)
+
+pub live is_unreadable = @saved.is_unreadable
+pub live can_undo = @history.can_undo()
+pub live can_redo = @history.can_redo()
 
 pub live projects = @saved.value.projects
 pub live project = @projects.first_where(one => one.id == @open_id.value) else @projects[0]
@@ -46,25 +54,55 @@ pub fn open(id: Int) { @open_id.set(id) }
 
 pub fn route_at(position: Size?) -> Route? { @project.routes.get(try position) }
 
-// Changes the open project, and saves it.
-pub fn change(make_change: pure fn(edit Project)) {
+// Changes the open project, and saves it as one step that can be undone.
+pub fn change(make_change: pure fn(edit Project), is_new_step: Bool = true) {
   id = @project.id
-  @saved.change(workspace => {
-    if edit workspace.projects.first_where(one => one.id == id) is some(found) {
-      make_change(edit found)
-    }
-  })
+  change_all(all => {
+    if edit all.projects.first_where(one => one.id == id) is some(found) { make_change(edit found) }
+  }, is_new_step: is_new_step)
 }
+
+fn change_all(make_change: pure fn(edit Workspace), is_new_step: Bool = true) {
+  before = copy @saved.value
+  @saved.change(all => make_change(edit all))
+  if is_new_step and @saved.value != before { @history.record(before) }
+  @sliding = none
+}
+
+pub fn step_back() {
+  var restored = copy @saved.value
+  if @history.undo(edit restored) { restore(restored) }
+}
+
+pub fn step_forward() {
+  var restored = copy @saved.value
+  if @history.redo(edit restored) { restore(restored) }
+}
+
+// Opens the project that this changes, so that nothing is undone out of sight.
+fn restore(restored: Workspace) {
+  if restored.projects.first_where(one => not @projects.has(one)) is some(changed) {
+    open(changed.id)
+  }
+
+  @saved.set(restored)
+  @sliding = none
+}
+
+// A slider reports each value that it passes. They make one step, until `end_slide` is called.
+pub fn slide_weight(measure: Measure, weight: Weight) {
+  if @project.weights.at(measure) == weight { return }
+  change(it => it.weights.set(measure, weight), is_new_step: @sliding != measure)
+  @sliding = measure
+}
+
+pub fn end_slide() { @sliding = none }
 
 pub fn set_round(desk: Desk, round: RoundCount) {
   change(it => it.rounds = it.rounds.setting(desk, round))
 }
 
 pub fn set_rounds(rounds: Rounds) { change(it => it.rounds = rounds) }
-
-pub fn set_weight(measure: Measure, weight: Weight) {
-  change(it => it.weights.set(measure, weight))
-}
 
 pub fn change_route(letter: Letter, make_change: pure fn(edit Route)) {
   change(it => {

@@ -20,7 +20,8 @@ pub view WeightSliders() {
           max="10"
           aria-label="{measure.label} weight"
           value={@weights.at(measure)}
-          on.input={workspace.set_weight(measure, value)}
+          on.input={workspace.slide_weight(measure, value)}
+          on.change={workspace.end_slide()}
         />
         <b>{wording.points(@offer.at(measure))}</b>
       </label>

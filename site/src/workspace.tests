@@ -1,0 +1,61 @@
+import test_tabs { css, open_tab }
+import ./helpers { enter, open_project }
+import ./rules/fixtures { depot }
+
+with test_tabs
+
+test "changes can be undone and redone, by the buttons or the keys" {
+  tab = open_project(depot())
+  tab.click("Structural, 2 rounds")
+  tab.type("Hard deadline", "2027-04-01")
+  tab.click("Undo")
+  expect tab.value("Hard deadline") == "" and tab.is_visible("Steady wins")
+  tab.press("ctrl+z")
+  expect tab.is_visible("Quick wins") and tab.is_disabled("Undo")
+  tab.click("Redo")
+  expect tab.is_checked("Structural, 2 rounds")
+}
+
+test "one drag of a slider is one step" {
+  tab = open_project(depot())
+  for stop in [100.0, 180.0] {
+    tab.point_at("Cost weight", 40.0, 10.0)
+    tab.pointer_down()
+    tab.point_at("Cost weight", stop, 10.0)
+    tab.pointer_up()
+  }
+
+  tab.click("Undo")
+  expect tab.value("Cost weight") != "0"
+  tab.click("Undo")
+  expect tab.value("Cost weight") == "0" and tab.is_disabled("Undo")
+}
+
+test "undo goes back to the project that it changes" {
+  tab = open_tab("/")
+  tab.click("Fire, 6 rounds")
+  tab.click("Tidewater Labs")
+  tab.click("Undo")
+  expect tab.value("Project name") == "Cannery Row Apartments" and tab.is_checked("Fire, 1 round")
+  tab.click("Tidewater Labs")
+  tab.click("Redo")
+  expect tab.value("Project name") == "Cannery Row Apartments" and tab.is_checked("Fire, 6 rounds")
+}
+
+test "two tabs keep each other's changes, and neither can undo over them" {
+  first = open_project(depot())
+  second = open_tab("/")
+  first.click("Fire, 1 round")
+  first.type("Permit, route A", "1")
+  enter(second, "Permit, route B", "2")
+  expect first.is_disabled("Undo")
+  first.press("enter")
+  expect first.value("Permit, route B") == "$2" and second.value("Permit, route A") == "$1"
+}
+
+test "saved work that can't be read is reported" {
+  tab = open_tab("/")
+  tab.store(:local, "workspace", `{"projects": []}`)
+  tab.reload()
+  expect tab.has_text(css("main .alert"), "couldn't be read")
+}
