@@ -9,11 +9,8 @@ import ./rules/comparison { compare }
 import ./rules/project { PlanDate, Project }
 import ./rules/samples { sample_projects }
 import ./rules/city { Desk }
-import ./rules/review { Review, Reviews }
-import ./rules/filings { city_review }
-import ./rules/waiting { with_waits, without_review }
 import ./rules/rounds { RoundCount, Rounds }
-import ./rules/route { Fee, Letter, Route }
+import ./rules/route { Route }
 import ./rules/score { Measure, Weight }
 import ./rules/tipping { tipping_grid }
 
@@ -103,52 +100,3 @@ pub fn set_round(desk: Desk, round: RoundCount) {
 }
 
 pub fn set_rounds(rounds: Rounds) { change(it => it.rounds = rounds) }
-
-pub fn change_route(letter: Letter, make_change: pure fn(edit Route)) {
-  change(it => {
-    if edit it.routes.first_where(route => route.letter == letter) is some(found) {
-      make_change(edit found)
-    }
-  })
-}
-
-pub fn change_fee(letter: Letter, id: Int, make_change: pure fn(edit Fee)) {
-  change_route(letter, route => {
-    if edit route.fees.first_where(fee => fee.id == id) is some(found) { make_change(edit found) }
-  })
-}
-
-pub fn remove_fee(letter: Letter, id: Int) {
-  change_route(letter, route => route.fees.retain(fee => fee.id != id))
-}
-
-pub fn change_review(letter: Letter, id: Int, make_change: pure fn(edit Review)) {
-  change_route(letter, route => {
-    var reviews: List<Review> = route.reviews
-    if edit reviews.first_where(review => review.id == id) is some(found) {
-      make_change(edit found)
-    }
-
-    route.reviews = reviews
-  })
-}
-
-pub fn add_review(letter: Letter, desk: Desk) {
-  scope = @project.scope
-  change_route(letter, route => {
-    review = city_review(scope, route.unused_review_id(), "{desk.label} review", desk)
-    route.reviews = Reviews.of(copy route.reviews + [review]) else return
-  })
-}
-
-pub fn remove_review(letter: Letter, id: Int) {
-  change_route(letter, route => {
-    route.reviews = without_review(route.reviews, id) else return
-  })
-}
-
-pub fn set_waits(letter: Letter, id: Int, waits_on: [Int]) {
-  change_route(letter, route => {
-    route.reviews = with_waits(route.reviews, id, waits_on) else return
-  })
-}

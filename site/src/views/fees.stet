@@ -2,13 +2,14 @@
 import icons { Icon }
 import ../rules/route { Fee, Letter, Route }
 import ../rules/wording
+import ../route_edits
 import ../workspace
 import ./entries { DollarField }
 
 pub view Fees(route: Route) {
   fn add_fee() {
     id = route.unused_fee_id()
-    workspace.change_route(route.letter, it => it.fees.push(Fee {
+    route_edits.change_route(route.letter, it => it.fees.push(Fee {
       id: it.unused_fee_id(),
       name: "",
       amount: 0,
@@ -40,12 +41,12 @@ view FeeLine(letter: Letter, fee: Fee) {
       aria-label="Name of the fee"
       placeholder="Name this fee"
       value={fee.name}
-      on.change={workspace.change_fee(letter, fee.id, it => it.name = copy value)}
+      on.change={route_edits.change_fee(letter, fee.id, it => it.name = copy value)}
     />
     <button
       class="plain remove"
       aria-label="Remove {@name} from route {letter.label}"
-      on.click={workspace.remove_fee(letter, fee.id)}
+      on.click={route_edits.remove_fee(letter, fee.id)}
     >
       <Icon name={icons.x}/>
     </button>
@@ -53,7 +54,7 @@ view FeeLine(letter: Letter, fee: Fee) {
       class="amount"
       aria-label="{@name}, route {letter.label}"
       amount={fee.amount}
-      on.enter={workspace.change_fee(letter, fee.id, it => it.amount = value)}
+      on.enter={route_edits.change_fee(letter, fee.id, it => it.amount = value)}
     />
   </div>
 }
@@ -67,7 +68,7 @@ pub view Exposure(route: Route) {
         class="amount"
         aria-label="Exposure at filing, route {route.letter.label}"
         amount={route.exposure}
-        on.enter={workspace.change_route(route.letter, it => it.exposure = value)}
+        on.enter={route_edits.change_route(route.letter, it => it.exposure = value)}
       />
     </div>
     <Subtotal label="Added by corrections" amount={route.round_exposure(workspace.project.rounds)}/>

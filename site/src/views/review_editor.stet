@@ -5,12 +5,12 @@ import ../rules/city { Desk }
 import ../rules/review { Review }
 import ../rules/route { Route }
 import ../rules/waiting { possible_waits }
-import ../workspace
+import ../route_edits
 import ./entries { DayField, DollarField }
 
 pub view ReviewEditor(route: Route, review: Review) {
   fn change(make_change: pure fn(edit Review)) {
-    workspace.change_review(route.letter, review.id, make_change)
+    route_edits.change_review(route.letter, review.id, make_change)
   }
 
   <div class="editor" role="group" aria-label="Editing {review.title()}">
@@ -66,7 +66,7 @@ pub view ReviewEditor(route: Route, review: Review) {
     <button
       class="small"
       disabled={route.reviews.size == 1}
-      on.click={workspace.remove_review(route.letter, review.id)}
+      on.click={route_edits.remove_review(route.letter, review.id)}
     >
       "Remove this review"
     </button>
@@ -84,7 +84,7 @@ view WaitsField(route: Route, review: Review) {
     .filter(other => text_search.contains(other.title(), @search))
 
   fn choose(options: [combobox.Option]) {
-    workspace.set_waits(
+    route_edits.set_waits(
       route.letter,
       review.id,
       options.filter_map(option => option.value.to_int()),

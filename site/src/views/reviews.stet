@@ -7,6 +7,7 @@ import ../rules/review { Review, max_reviews }
 import ../rules/route { Route }
 import ../rules/schedule { Schedule, Span }
 import ../rules/wording
+import ../route_edits
 import ../workspace
 import ./marks { DeadlineLine }
 import ./review_editor { ReviewEditor }
@@ -17,7 +18,7 @@ pub view ReviewList(route: Route, schedule: Schedule) {
 
   fn add_review(desk: Desk) {
     @open_id = route.unused_review_id()
-    workspace.add_review(route.letter, desk)
+    route_edits.add_review(route.letter, desk)
   }
 
   <section class="reviews" tabindex="-1">

@@ -4,6 +4,7 @@ import ../rules/route { Route }
 import ../rules/score { Measure }
 import ../rules/tipping { Stretch, leading_stretches }
 import ../rules/wording
+import ../route_edits
 import ../workspace
 import ./fees { Exposure, Fees }
 import ./marks { LetterMark }
@@ -52,7 +53,7 @@ view RouteColumn(
           aria-label="Name of route {route.letter.label}"
           placeholder="Route {route.letter.label}"
           value={route.name}
-          on.change={workspace.change_route(route.letter, it => it.name = copy value)}
+          on.change={route_edits.change_route(route.letter, it => it.name = copy value)}
         />
       </div>
       <div>
