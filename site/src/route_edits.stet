@@ -2,10 +2,25 @@
 // saved, and does nothing if another tab has removed it.
 import ./rules/city { Desk }
 import ./rules/filings { city_review }
+import ./rules/project { Routes }
 import ./rules/review { Review, Reviews }
 import ./rules/route { Fee, Letter, Route }
 import ./rules/waiting { with_waits, without_review }
 import ./workspace
+
+// The route is given the first letter that's free.
+pub fn add_route(route: Route) {
+  workspace.change(it => {
+    letter = it.unused_letter() else return
+    it.routes.push(Route { ..route, letter })
+  })
+}
+
+pub fn remove_route(letter: Letter) {
+  workspace.change(it => {
+    it.routes = Routes.of(it.routes.filter(route => route.letter != letter)) else return
+  })
+}
 
 pub fn change_route(letter: Letter, make_change: pure fn(edit Route)) {
   workspace.change(it => {

@@ -4,7 +4,7 @@ import time { Date }
 import ./city { Desk }
 import ./filings { Scope }
 import ./rounds { Rounds }
-import ./route { Route }
+import ./route { Letter, Route }
 import ./score { Weights }
 
 pub type PlanDate = Date where 2000 <= it.year <= 2199, "Enter a date from 2000 to 2199."
@@ -51,4 +51,9 @@ pub fn Project.desks(self) -> List<Desk> {
 
 pub fn Project.title(self) -> Text {
   if @name.is_blank() { "Untitled project" } else { @name.trim() }
+}
+
+// It's none once the project has as many routes as there are letters.
+pub fn Project.unused_letter(self) -> Letter? {
+  Letter.all.first_where(letter => not @routes.any(route => route.letter == letter))
 }

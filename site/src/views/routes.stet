@@ -9,6 +9,7 @@ import ../workspace
 import ./fees { Exposure, Fees }
 import ./marks { LetterMark }
 import ./reviews { ReviewLegend, ReviewList }
+import ./route_menus { AddRouteMenu, RouteMenu }
 import ./score as score_view { ScoreButton }
 
 pub view Routes() {
@@ -16,6 +17,7 @@ pub view Routes() {
     <div class="heading-row">
       <h2 class="caption">"The routes, side by side"</h2>
       <ReviewLegend/>
+      <AddRouteMenu/>
     </div>
     <div class="routes" tabindex="-1">
       for position, route in workspace.project.routes {
@@ -49,6 +51,7 @@ view RouteColumn(
       <div>
         <LetterMark letter={route.letter}/>
         <input
+          id="name-{route.letter.name}"
           class="quiet"
           aria-label="Name of route {route.letter.label}"
           placeholder="Route {route.letter.label}"
@@ -67,6 +70,7 @@ view RouteColumn(
           }
         </span>
         <ScoreButton route={route} outcome={outcome}/>
+        <RouteMenu route={route}/>
       </div>
     </header>
     <Figures forecast={outcome.forecast}/>

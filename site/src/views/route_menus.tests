@@ -1,0 +1,37 @@
+import test_tabs { css }
+import ../helpers { enter, open_project }
+import ../rules/fixtures { depot }
+
+with test_tabs
+
+test "a copy of a route is edited apart from the original" {
+  tab = open_project(depot())
+  tab.click("More for route B")
+  tab.click("Duplicate this route")
+  expect tab.value("Name of route C") == "Quick (copy)" and tab.is_focused("Name of route C")
+  tab.click("Frame, route C")
+  enter(tab, "Days for the first review", "9")
+  expect tab.texts(css(".to-approval")) == ["Apr 30", "Apr 10", "Apr 9"]
+  expect tab.is_visible("Quick (copy) wins")
+}
+
+test "routes keep their letters when one is removed, and the last can't be" {
+  tab = open_project(depot())
+  tab.click("More for route A")
+  tab.click("Remove this route")
+  expect tab.texts(css(".lane .letter")) == ["B"] and tab.is_visible("Quick wins")
+  expect tab.count(css("label.cell", text: "B")) == 14
+  tab.click("More for route B")
+  expect tab.is_disabled("Remove this route")
+}
+
+test "the city's routes can be added, up to six in all" {
+  tab = open_project(depot())
+  for filing in Filing.all {
+    tab.click("Add a route")
+    tab.click(css("[role=menuitem]", text: filing.label))
+  }
+
+  expect tab.value("Name of route F") == "Split tenant work"
+  expect tab.is_disabled("Add a route")
+}
