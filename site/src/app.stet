@@ -1,4 +1,5 @@
 import icons { Icon }
+import widgets/dialog
 import widgets/shortcuts
 import widgets/tabs
 import widgets/toasts
@@ -10,6 +11,7 @@ import ./views/weights { WeightSliders }
 import ./views/verdict { Verdict }
 import ./views/routes { Routes }
 import ./views/history_buttons { HistoryButtons, commands, run }
+import ./views/project_menu { ProjectMenu }
 import ./workspace
 
 view Page() {
@@ -29,17 +31,18 @@ view Page() {
         <div class="results"><Verdict/><Ranking/><Routes/></div>
       </main>
     </tabs.Panel>
+    <dialog.ConfirmDialog/>
     <toasts.ToastList/>
     <tooltips.Tooltips/>
   </div>
 }
 
 view TopBar() {
-  <header class="top-bar dark">
+  <header class="top-bar">
     <h1><Icon name={icons.drafting_compass}/>"Permit Route Comparison"</h1>
     <tabs.Tabs
       id="projects"
-      class="project-tabs"
+      class="project-tabs dark"
       aria-label="Projects"
       items={workspace.projects.map(project => project.id)}
       selected={workspace.project.id}
@@ -52,6 +55,7 @@ view TopBar() {
       }
     </tabs.Tabs>
     <div class="tools">
+      <ProjectMenu/>
       <HistoryButtons/>
     </div>
   </header>

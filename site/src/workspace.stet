@@ -39,7 +39,7 @@ pub live grid = tipping_grid(@project)
 pub live axis = Axis(@project, @comparison)
 
 // A device whose clock is far out still gets a page, on which the date can be put right.
-fn today() -> PlanDate {
+pub fn today() -> PlanDate {
   if locale.local_date(Clock.now()) is some(date) and PlanDate.of(date) is some(usable) {
     return usable
   }
@@ -57,6 +57,20 @@ pub fn change(make_change: pure fn(edit Project), is_new_step: Bool = true) {
   change_all(all => {
     if edit all.projects.first_where(one => one.id == id) is some(found) { make_change(edit found) }
   }, is_new_step: is_new_step)
+}
+
+// Gives the project an id of its own, and opens it.
+pub fn add_project(added: Project) {
+  id = (@projects.map(one => one.id).max() else 0) + 1
+  change_all(all => all.projects.push(Project { ..added, id }))
+  open(id)
+}
+
+pub fn remove_project(id: Int) {
+  change_all(all => {
+    rest = all.projects.filter(one => one.id != id)
+    if not rest.is_empty() { all.projects = rest }
+  })
 }
 
 fn change_all(make_change: pure fn(edit Workspace), is_new_step: Bool = true) {

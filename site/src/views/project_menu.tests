@@ -1,0 +1,49 @@
+import test_tabs { BrowserTab, css }
+import ../helpers { open_project }
+import ../rules/fixtures { depot }
+
+with test_tabs
+
+fn choose(tab: BrowserTab, item: Str) {
+  tab.click(css("button", text: "Projects"))
+  tab.click(item)
+}
+
+test "a new project is drafted from its size, once that's usable" {
+  tab = open_project(depot())
+  choose(tab, "New project…")
+  tab.type("Name", "Mill")
+  tab.type("Construction value, in millions of dollars", "0")
+  tab.click("Start comparing")
+  tab.type("Construction value, in millions of dollars", "3")
+  tab.click("It's in a historic district")
+  tab.click("Start comparing")
+  expect tab.texts(css("[role=tab]")) == ["Depot", "Mill"]
+  expect tab.value("Building permit, route D") == "$15,600"
+  expect tab.is_checked("Landmarks, 0 rounds")
+}
+
+test "a copy of a project is edited apart from the original" {
+  tab = open_project(depot())
+  choose(tab, "Duplicate this project")
+  tab.click("Structural, 2 rounds")
+  tab.type("Permit, route A", "5")
+  tab.click("Depot")
+  expect tab.is_visible("Quick wins") and tab.value("Permit, route A") == "$9,000"
+  tab.click("Depot (copy)")
+  expect tab.is_visible("Steady wins") and tab.value("Permit, route A") == "$5"
+}
+
+test "a deleted project can be brought back, and the last one can't be deleted" {
+  tab = open_project(depot())
+  choose(tab, "Add a fresh sample")
+  tab.click("Tidewater Labs")
+  choose(tab, "Delete this project…")
+  tab.click("Delete")
+  expect tab.texts(css("[role=tab]")) == ["Depot"]
+  tab.click("Undo")
+  expect tab.value("Project name") == "Tidewater Labs"
+  tab.click("Redo")
+  tab.click(css("button", text: "Projects"))
+  expect tab.is_disabled("Delete this project…")
+}
