@@ -4,14 +4,15 @@ import widgets/shortcuts
 import widgets/tabs
 import widgets/toasts
 import widgets/tooltips
+import ./views/guide { GuideButton }
+import ./views/history_buttons { HistoryButtons, commands, run }
+import ./views/project_header { ProjectHeader }
+import ./views/project_menu { ProjectMenu }
 import ./views/ranking { Ranking }
 import ./views/rounds_grid { RoundsGrid }
-import ./views/project_header { ProjectHeader }
-import ./views/weights { WeightSliders }
-import ./views/verdict { Verdict }
 import ./views/routes { Routes }
-import ./views/history_buttons { HistoryButtons, commands, run }
-import ./views/project_menu { ProjectMenu }
+import ./views/verdict { Verdict }
+import ./views/weights { WeightSliders }
 import ./workspace
 
 view Page() {
@@ -56,6 +57,7 @@ view TopBar() {
     </tabs.Tabs>
     <div class="tools">
       <ProjectMenu/>
+      <GuideButton/>
       <HistoryButtons/>
     </div>
   </header>

@@ -1,0 +1,84 @@
+// How the page works out its answers, and the city's schedule of fees and review times.
+import fields
+import extra/data_table
+import widgets/dialog
+import ../rules/city { Desk }
+import ../rules/filings { permit_rate }
+import ../rules/wording { dollars }
+
+data DeskTerms { desk: Text, first_days: Int, round_days: Int, fee_rate: Int, round_fee: Int }
+DeskTerms is fields.Fields
+
+const city_terms = Desk.all.map(desk => DeskTerms {
+  desk: desk.label,
+  first_days: desk.first_days,
+  round_days: desk.round_days,
+  fee_rate: desk.fee_rate,
+  round_fee: desk.round_fee,
+})
+
+pub view GuideButton() {
+  var is_open = false
+
+  <button class="ghost" on.click={@is_open = true}>"How it works"</button>
+  if @is_open {
+    <dialog.Dialog class="guide" aria-label="Guide" on.close={@is_open = false}>
+      <div class="heading-row">
+        <h2>"How it works"</h2>
+        <button on.click={@is_open = false}>"Close"</button>
+      </div>
+      <Rules/>
+      <CitySchedule/>
+    </dialog.Dialog>
+  }
+}
+
+view Rules() {
+  <dl>
+    <dt>"Dates"</dt>
+    <dd>
+      "A review starts when the last one it waits on is approved, so reviews that run together "
+      "never have their days added. Days are calendar days."
+    </dd>
+    <dt>"Rounds"</dt>
+    <dd>
+      "A desk's rounds apply to every review at that desk, so a route that goes there twice is "
+      "corrected twice. Each round adds days, a recheck fee and redesign exposure."
+    </dd>
+    <dt>"Scores"</dt>
+    <dd>
+      "The weights share out 100 points, and a route earns them by how near it comes to the best "
+      "figure. Cost is all its fees, and risk is its redesign exposure. A tie goes to the earlier "
+      "approval, then the earlier groundbreaking, the lower cost and the lower risk."
+    </dd>
+    <dt>"Deadline"</dt>
+    <dd>"A route that misses it is out, whatever the weights. The day itself is on time."</dd>
+  </dl>
+}
+
+view CitySchedule() {
+  live columns = [
+    data_table.column("desk", "Desk"),
+    data_table.column("first_days", "Review days"),
+    data_table.column("round_days", "Days a round"),
+    data_table.column("fee_rate", "Fee per $1M"),
+    data_table.column("round_fee", "Fee a round"),
+  ]
+  live table = data_table.table(city_terms, terms => terms.desk, @columns)
+
+  <h3 class="caption">"Port Alder's schedule"</h3>
+  <data_table.Table table={@table} label="Fees and review times">
+    view cell(terms, field) {
+      match field {
+        "fee_rate" => "{dollars(terms.fee_rate)}"
+        "round_fee" => "{dollars(terms.round_fee)}"
+        else => "{@table.cell_text(terms, field)}"
+      }
+    }
+  </data_table.Table>
+  <p class="hint">
+    "A building permit is {dollars(permit_rate)} for each million dollars of construction. An outside firm "
+    "halves a review's days, at three times its fees. The city is invented, and these are only "
+    "where a route starts: type your own city's figures into its column."
+  </p>
+}

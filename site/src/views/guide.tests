@@ -1,0 +1,9 @@
+import test_tabs { css, open_tab }
+
+test "the guide lists the city's terms for each desk" with test_tabs {
+  tab = open_tab("/")
+  tab.click("How it works")
+  expect tab.count(css(".guide tbody tr")) == 7
+  expect tab.texts(css(".guide tbody tr:nth-child(2) > *"))
+    == ["Structural", "35", "21", "$520", "$2,400"]
+}
