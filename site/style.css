@@ -8,15 +8,19 @@
   --spacing: 3.5px;
   --radius: 6px;
   --font-heading: "Iowan Old Style", Charter, Georgia, "Liberation Serif", serif;
-  --paper: light-dark(#f4f1ea, #14171b);
-  --sheet: light-dark(#fffefb, #1d2127);
-  --rule: light-dark(#ddd7ca, #363c45);
+  --paper: light-dark(#f4f1ea, #161513);
+  --sheet: light-dark(#fffefb, #201e1b);
+  --rule: light-dark(#ddd7ca, #3d3a34);
   --late: light-dark(#b3202c, #ff8d8d);
-  --on-route: light-dark(#fff, #14171b);
+  --on-route: light-dark(#fff, #161513);
 }
 
 html, body { background: var(--paper); font-variant-numeric: tabular-nums lining-nums }
 h1, h2, h3, h4, p, ol, ul, dl, dd { margin: 0 }
+
+dialog h2 { font: 700 21px/1.2 var(--font-heading) }
+dialog > * + * { margin-top: 10px }
+dialog > .caption { margin-top: 20px }
 
 /* Whatever is inside one of these takes that route's color. */
 .route-a { --route: light-dark(#2760ad, #7fb0f0) }

@@ -27,6 +27,16 @@ main {
 
 .controls, .results { display: grid; grid-template-columns: minmax(0, 1fr); gap: 12px }
 
+/* In one column, what the grid changes comes straight after it, and the weights after that. */
+@media (width < 900px) {
+  main { padding-inline: 8px }
+  .controls, .results { display: contents }
+  .controls > :global(:last-child), .results > :global(:last-child) { order: 1 }
+  .top-bar { justify-content: space-between }
+  .tools { margin-left: -10px }
+  .project-tabs { flex-basis: 100%; order: 1 }
+}
+
 /* The grid stays in view, so that an edit far down a column can be seen to move it. */
 @media screen and (width >= 900px) {
   main { grid-template-columns: 380px minmax(0, 1fr) }

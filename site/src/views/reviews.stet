@@ -9,7 +9,7 @@ import ../rules/schedule { Schedule, Span }
 import ../rules/wording
 import ../route_edits
 import ../workspace
-import ./marks { DeadlineLine }
+import ./marks { DeadlineLine, LetterMark }
 import ./review_editor { ReviewEditor }
 
 pub view ReviewList(route: Route, schedule: Schedule) {
@@ -23,7 +23,7 @@ pub view ReviewList(route: Route, schedule: Schedule) {
 
   <section class="reviews" tabindex="-1">
     <div class="heading-row">
-      <h3 class="caption">"Reviews"</h3>
+      <h3 class="caption"><LetterMark letter={route.letter}/>" Reviews"</h3>
       <menus.Menu
         class="link"
         aria-label="Add a review to {route.title()}"

@@ -45,3 +45,11 @@ test "every desk can be moved at once, as far as the last round" {
   tab.click("All pass first time")
   expect tab.is_checked("Zoning, 0 rounds") and tab.is_checked("Fire, 0 rounds")
 }
+
+test "the arrow keys step through a desk's rounds" {
+  tab = open_project(depot())
+  tab.focus("Structural, 0 rounds")
+  tab.press("right")
+  tab.press("right")
+  expect tab.is_visible("Steady wins") and tab.is_focused("Structural, 2 rounds")
+}

@@ -1,7 +1,7 @@
 .score { flex: none; gap: 0; padding-inline: 8px 2px; font-size: 14px; font-weight: 700 }
 
 .parts { width: min(640px, 100vw - 24px); max-width: none }
-h2 { display: flex; align-items: center; gap: 8px; font: 700 21px/1.2 var(--font-heading) }
+h2 { display: flex; align-items: center; gap: 8px }
 .points :global(tbody tr:last-child > *), .points :global(td:last-child) { font-weight: 700 }
 
 .sums { display: grid; grid-template-columns: auto 1fr; gap: 6px 16px; font-size: 13px }
