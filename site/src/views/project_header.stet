@@ -1,4 +1,5 @@
 // The project's name, its filing date and its hard deadline.
+import icons { Icon }
 import time { Date }
 import ../rules/project { Milestone, PlanDate }
 import ../workspace
@@ -30,7 +31,6 @@ pub view ProjectHeader() {
         label="Hard deadline"
         date={@project.deadline}
         on.pick={workspace.change(it => it.deadline = value)}
-        on.clear={workspace.change(it => it.deadline = none)}
       />
       <select
         aria-label="The deadline is for"
@@ -41,25 +41,28 @@ pub view ProjectHeader() {
           <option value={milestone.name}>"for {milestone.label.lower_ascii()}"</option>
         }
       </select>
+      <button
+        class="ghost icon small"
+        aria-label="Remove the deadline"
+        data-tip="Remove the deadline"
+        disabled={@project.deadline is none}
+        on.click={workspace.change(it => it.deadline = none)}
+      >
+        <Icon name={icons.x}/>
+      </button>
     </div>
   </header>
 }
 
 // A date passes through years such as 0002 as it's typed. So the field keeps its own draft, reports
 // only a usable date, and goes back to the saved one if it's left with anything else.
-view DateField(label: Str, date: Date?, on.pick: PlanDate, on.clear) {
+view DateField(label: Str, date: Date?, on.pick: PlanDate) {
   var draft = date
 
   task follow {
     restart on date
 
     @draft = date
-  }
-
-  fn leave() {
-    is_blank = @draft is none
-    @draft = date
-    if is_blank { on.clear() }
   }
 
   <label>
@@ -72,7 +75,7 @@ view DateField(label: Str, date: Date?, on.pick: PlanDate, on.clear) {
       on.change={
         if @draft is some(typed) and PlanDate.of(typed) is some(usable) { on.pick(usable) }
       }
-      on.blur={leave()}
+      on.blur={@draft = date}
     />
   </label>
 }

@@ -11,8 +11,7 @@ test "a deadline can be set, given to another milestone and cleared" {
   expect tab.texts(css(".lane .margin")) == ["25 days late", "5 days late"]
   tab.type("The deadline is for", "for groundbreaking")
   expect tab.texts(css(".lane .margin")) == ["25 days late", "5 days to spare"]
-  tab.type("Hard deadline", "")
-  tab.focus("Project name")
+  tab.click("Remove the deadline")
   expect tab.texts(css(".lane .place")) == ["2", "1"]
   expect tab.value("Hard deadline") == ""
 }
@@ -30,4 +29,13 @@ test "a filing date that's left blank or half typed goes back to the saved one" 
   tab.focus("Project name")
   expect tab.value("File on") == "2027-03-01"
   expect tab.texts(css(".to-approval")) == ["Apr 30", "Apr 10"]
+}
+
+test "a deadline that's left half erased still holds" {
+  tab = open_project(Project { ..depot(), deadline: date("2027-04-15") })
+  tab.press_in("Hard deadline", "backspace")
+  expect tab.value("Hard deadline") == ""
+  tab.focus("Project name")
+  expect tab.value("Hard deadline") == "2027-04-15"
+  expect tab.texts(css(".lane .place")) == ["Out", "1"]
 }
