@@ -1,9 +1,9 @@
 // Weighs a project's routes against each other, and picks the winner.
 import ./project { Project }
 import ./rounds { Rounds }
-import ./route { Letter, Route }
+import ./route { Route }
 import ./schedule { Schedule }
-import ./score { Figure, Figures, Measure, Score }
+import ./score { Figure, Figures, Measure, Score, worse_figures_never_score_higher }
 
 // What happens to a route, whatever the other routes do. `spare_days` is negative if it misses the
 // deadline, and none if there's no deadline.
@@ -93,6 +93,17 @@ pub fn compare(project: Project, rounds: Rounds) -> Comparison {
     }
   }
 
+  // Each outcome is its own route's, and none ranks ahead of the winner's.
+  claim every at in 0..routes.size {
+    outcome = result.outcomes[at]
+    outcome.forecast == Forecast(project, routes[at], rounds)
+      and outcome.score == Score(outcome.forecast.figures, result.best, project.weights)
+  }
+
+  claim if result.winner is some(winner) {
+    every other in result.outcomes { result.outcomes[winner].rank_key() <= other.rank_key() }
+  }
+
   forecasts = project.routes.map(route => Forecast(project, route, rounds))
   best = best_figures(forecasts)
   outcomes = forecasts.map(forecast => Outcome {
@@ -111,6 +122,10 @@ fn pick_winner(outcomes: [Outcome]) -> Size? {
     }
   }
 
+  claim if result is some(winner) {
+    every other in outcomes { outcomes[winner].rank_key() <= other.rank_key() }
+  }
+
   var leader: Size? = none
   for at, outcome in outcomes {
     if outcome.forecast.is_late() { continue }
@@ -124,4 +139,27 @@ fn pick_winner(outcomes: [Outcome]) -> Size? {
 // The routes' positions, from first place to last. Those that miss the deadline come at the end.
 pub fn Comparison.ranking(self) -> List<Size> {
   List.filled_by(@outcomes.size, at => Size(at)).sorted_by(at => @outcomes[at].rank_key())
+}
+
+// Whatever the weights and the rounding, she's never told to pass over a route that's on time, is
+// better on one measure, and is no worse on any.
+pub proof fn no_route_is_plainly_better_than_the_winner(
+  project: Project,
+  rounds: Rounds,
+  winner: Size,
+  rival: Size,
+) {
+  spec comparison = compare(project, rounds)
+
+  require comparison.winner == winner and rival < project.routes.size
+  require not misses_deadline(project, project.routes[rival], rounds)
+
+  spec ours = comparison.outcomes[winner].forecast.figures
+  spec theirs = comparison.outcomes[rival].forecast.figures
+
+  require every measure: Measure { theirs.at(measure) <= ours.at(measure) }
+
+  claim theirs == ours
+
+  worse_figures_never_score_higher(theirs, ours, comparison.best, project.weights)
 }
