@@ -128,6 +128,5 @@ proof fn spans_never_move_forward(
 
   if count > 0 {
     spans_never_move_forward(reviews, fewer, more, early, late, count - 1)
-    prove reviews[count - 1].days(fewer) <= reviews[count - 1].days(more)
   }
 }
