@@ -5,6 +5,7 @@ import ../rules/wording
 import ../route_edits
 import ../workspace
 import ./entries { DollarField }
+import ./marks { LetterMark }
 
 pub view Fees(route: Route) {
   fn add_fee() {
@@ -20,7 +21,7 @@ pub view Fees(route: Route) {
 
   <section class="fees" tabindex="-1">
     <div class="heading-row">
-      <h3 class="caption">"Fees"</h3>
+      <h3 class="caption"><LetterMark letter={route.letter}/>" Fees"</h3>
       <button class="link" aria-label="Add a fee to {route.title()}" on.click={add_fee()}>
         "Add"
       </button>
@@ -39,7 +40,7 @@ view FeeLine(letter: Letter, fee: Fee) {
       id="fee-{letter.name}-{fee.id}"
       class="quiet"
       aria-label="Name of the fee"
-      placeholder="Name this fee"
+      placeholder="Fee name"
       value={fee.name}
       on.change={route_edits.change_fee(letter, fee.id, it => it.name = copy value)}
     />
