@@ -41,7 +41,7 @@ never panics.
 - **The winner is never plainly worse than another route that's on time,** that is, worse on one
   measure and better on none.
 - **Each desk's row of the grid names the first round to come that changes the winner,** and each of
-  its cells has the winner that choosing that round would give.
+  its cells has the winner for that many rounds.
 
 That reviews never wait on each other in a circle is checked whenever they're changed or loaded.
 

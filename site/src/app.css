@@ -9,7 +9,16 @@
 }
 
 h1 { display: flex; align-items: center; gap: 8px; min-height: 38px; font-size: 18px }
-.project-tabs { flex: 1 1 300px; min-width: 0; overflow-x: auto; border: 0; background: none; box-shadow: none }
+
+.project-tabs {
+  flex: 1 1 300px;
+  min-width: 0;
+  overflow-x: auto;
+  border: 0;
+  background: none;
+  box-shadow: none;
+}
+
 .tools { display: flex; gap: 2px }
 .tools > :global(button) { color: inherit }
 .tools > :global(button:is(:hover, [aria-expanded="true"])) { background: #fff2 }

@@ -5,12 +5,12 @@ import storage
 import time { Date }
 import extra/undo
 import ./rules/axis { Axis }
+import ./rules/city { Desk }
 import ./rules/comparison { compare }
 import ./rules/project { PlanDate, Project }
-import ./rules/samples { sample_projects }
-import ./rules/city { Desk }
 import ./rules/rounds { RoundCount, Rounds }
 import ./rules/route { Route }
+import ./rules/samples { sample_projects }
 import ./rules/score { Measure, Weight }
 import ./rules/tipping { tipping_grid }
 
@@ -51,7 +51,7 @@ pub fn open(id: Int) { @open_id.set(id) }
 
 pub fn route_at(position: Size?) -> Route? { @project.routes.get(try position) }
 
-// Changes the open project, and saves it as one step that can be undone.
+// Changes the open project, and saves it. Unless it's a new step, it's undone with the last one.
 pub fn change(make_change: pure fn(edit Project), is_new_step: Bool = true) {
   id = @project.id
   change_all(all => {

@@ -14,11 +14,11 @@ pub data Scope { millions: Millions = 10, is_historic: Bool = false }
 pub Scope is Json
 
 // Rates are in dollars for each million dollars of construction.
-pub table Filing | label: Str             | fee_name: Str       | fee_rate: Int | exposure_rate: Int {
-  complete       | "Complete application" | "Intake"            | 150           | 2_400
-  foundation     | "Foundation first"     | "Early permit" | 900           | 3_600
-  outside        | "Outside review"       | "Program fee"       | 1_300         | 2_800
-  split          | "Split tenant work"    | "Tenant permit"     | 700           | 2_700
+pub table Filing | label: Str             | fee_name: Str   | fee_rate: Int | exposure_rate: Int {
+  complete       | "Complete application" | "Intake"        | 150           | 2_400
+  foundation     | "Foundation first"     | "Early permit"  | 900           | 3_600
+  outside        | "Outside review"       | "Program fee"   | 1_300         | 2_800
+  split          | "Split tenant work"    | "Tenant permit" | 700           | 2_700
 }
 
 pub fn Filing.draft(self, scope: Scope, letter: Letter) -> Route {

@@ -28,7 +28,8 @@ pub fn Recommendation.new(
 }
 
 pub fn Recommendation.message(self, project: Project) -> Text {
-  "{project.title()}: {@headline}.\n\n{@summary}\n\nTipping point: {@tipping_point}\n\n{@assumptions}"
+  heading = "{project.title()}: {@headline}."
+  "{heading}\n\n{@summary}\n\nTipping point: {@tipping_point}\n\n{@assumptions}"
 }
 
 fn summary(project: Project, comparison: Comparison, winner: Size) -> Text {
@@ -66,7 +67,7 @@ fn one_desk_tip(project: Project, leader: Size, grid: [DeskRow]) -> Text {
 
 fn every_desk_tip(project: Project, leader: Size) -> Text {
   (extra, rounds) = tip_at_every_desk(project) else return ""
-  " Adding {extra.with_noun("round", "rounds")} at every desk would {consequence(project, leader, rounds)}."
+  " Adding {wording.rounds(extra)} at every desk would {consequence(project, leader, rounds)}."
 }
 
 fn consequence(project: Project, leader: Size, rounds: Rounds) -> Text {
@@ -94,7 +95,8 @@ fn way_back(project: Project, grid: [DeskRow]) -> Text {
     for row in grid {
       round = row.now - fewer
       if round >= 0 and row.winners[round] is some(winner) {
-        return "Holding {row.desk.label} to {round.with_noun("round", "rounds")} would put {project.routes[winner].title()} on time."
+        rescued = project.routes[winner].title()
+        return "Holding {row.desk.label} to {wording.rounds(round)} would put {rescued} on time."
       }
     }
   }

@@ -10,6 +10,8 @@ pub fn dollars(amount: Int) -> Text { "${amount.with_commas()}" }
 
 pub fn days(count: Int) -> Text { count.with_noun("day", "days") }
 
+pub fn rounds(count: Int) -> Text { count.with_noun("round", "rounds") }
+
 pub fn figure(measure: Measure, amount: Int) -> Text {
   if measure is :cost | :risk { dollars(amount) } else { days(amount) }
 }

@@ -1,1 +1,10 @@
-input { width: 100%; min-width: 0; height: 24px; min-height: 0; padding: 0 4px; border-radius: 4px; font-size: 13px; text-align: right }
+input {
+  width: 100%;
+  min-width: 0;
+  height: 24px;
+  min-height: 0;
+  padding: 0 4px;
+  border-radius: 4px;
+  font-size: 13px;
+  text-align: right;
+}

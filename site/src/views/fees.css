@@ -5,7 +5,14 @@ section { outline: 0 }
 .line .amount { flex: none; width: 80px }
 .subtotal { padding-right: 5px }
 
-.remove { display: grid; flex: none; place-items: center; width: 18px; height: 24px; color: var(--muted-foreground) }
+.remove {
+  display: grid;
+  flex: none;
+  place-items: center;
+  width: 18px;
+  height: 24px;
+  color: var(--muted-foreground);
+}
 
 @media (hover: hover) {
   .line:not(:hover, :focus-within) .remove { position: absolute; opacity: 0 }

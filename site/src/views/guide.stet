@@ -77,8 +77,8 @@ view CitySchedule() {
     }
   </data_table.Table>
   <p class="hint">
-    "A building permit is {dollars(permit_rate)} for each million dollars of construction. An outside firm "
-    "halves a review's days, at three times its fees. The city is invented, and these are only "
-    "where a route starts: type your own city's figures into its column."
+    "A building permit is {dollars(permit_rate)} for each million dollars of construction. An "
+    "outside firm halves a review's days, at three times its fees. The city is invented, and "
+    "these are only where a route starts: type your own city's figures into its column."
   </p>
 }

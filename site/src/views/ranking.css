@@ -26,7 +26,13 @@
 .name { display: grid; line-height: 1.25 }
 
 .track { align-self: stretch; isolation: isolate }
-.month-line { position: absolute; inset-block: 0; border-left: 1px dotted var(--rule); transition: left 0.3s }
+
+.month-line {
+  position: absolute;
+  inset-block: 0;
+  border-left: 1px dotted var(--rule);
+  transition: left 0.3s;
+}
 
 .bar {
   position: absolute;

@@ -69,7 +69,8 @@ view Track(forecast: Forecast) {
   live approval = workspace.axis.percent(forecast.figures.approval)
   live ground_date = workspace.project.date_of(forecast.figures.groundbreaking)
   live approval_date = workspace.project.date_of(forecast.figures.approval)
-  live summary = "Breaks ground {wording.long_date(@ground_date)}. Final approval {wording.long_date(@approval_date)}."
+  live summary = "Breaks ground {wording.long_date(@ground_date)}."
+    + " Final approval {wording.long_date(@approval_date)}."
 
   <div class="track" role="img" aria-label={@summary} data-tip={@summary}>
     for tick in workspace.axis.ticks {

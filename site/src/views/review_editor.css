@@ -1,5 +1,20 @@
-.editor { display: grid; grid-template-columns: minmax(0, 1fr); gap: 5px; padding: 4px 6px 8px; font-size: 12px }
-.editor > :is(input, select) { width: 100%; height: 26px; min-height: 0; padding-block: 0; padding-left: 6px; font-size: 13px }
+.editor {
+  display: grid;
+  grid-template-columns: minmax(0, 1fr);
+  gap: 5px;
+  padding: 4px 6px 8px;
+  font-size: 12px;
+}
+
+.editor > :is(input, select) {
+  width: 100%;
+  height: 26px;
+  min-height: 0;
+  padding-block: 0;
+  padding-left: 6px;
+  font-size: 13px;
+}
+
 label { font-size: 12px; font-weight: 400 }
 
 .terms { display: grid; grid-template-columns: 32px 1fr 1fr; align-items: center; gap: 3px 4px }

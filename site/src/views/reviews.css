@@ -2,20 +2,53 @@ section { outline: 0 }
 
 .review { margin-inline: -6px; border-radius: 5px }
 .review:hover, .is-open { background: var(--paper) }
-.review > button { display: grid; grid-template-columns: minmax(0, 1fr); gap: 0; width: 100%; padding: 3px 6px; text-align: left }
+
+.review > button {
+  display: grid;
+  grid-template-columns: minmax(0, 1fr);
+  gap: 0;
+  width: 100%;
+  padding: 3px 6px;
+  text-align: left;
+}
 
 .title { display: flex; align-items: center; gap: 2px; line-height: 18px }
 .title b { flex: 1; font-weight: 600 }
-.title :global(svg) { flex: none; margin-left: -4px; color: var(--muted-foreground); transition: rotate 0.15s }
+
+.title :global(svg) {
+  flex: none;
+  margin-left: -4px;
+  color: var(--muted-foreground);
+  transition: rotate 0.15s;
+}
+
 .is-open .title :global(svg) { rotate: 90deg }
 .days { white-space: nowrap }
 .waits { font-size: 11.5px; line-height: 15px; color: var(--muted-foreground) }
 
-.track { position: relative; height: 14px; background: linear-gradient(var(--rule) 0 0) center / 100% 1px no-repeat }
-.span { position: absolute; inset-block: 3px; display: flex; gap: 1px; overflow: hidden; border-radius: 2px; transition: 0.3s }
+.track {
+  position: relative;
+  height: 14px;
+  background: linear-gradient(var(--rule) 0 0) center / 100% 1px no-repeat;
+}
+
+.span {
+  position: absolute;
+  inset-block: 3px;
+  display: flex;
+  gap: 1px;
+  overflow: hidden;
+  border-radius: 2px;
+  transition: 0.3s;
+}
+
 .review:not(.is-critical) .span, .pale { opacity: 0.38 }
 .first-pass { background: var(--route) }
-.correction { background: repeating-linear-gradient(135deg, var(--route) 0 2px, var(--sheet) 2px 3.5px) }
+
+.correction {
+  background: repeating-linear-gradient(135deg, var(--route) 0 2px, var(--sheet) 2px 3.5px);
+}
+
 .ground-line { height: 14px; border-left: 1px solid var(--foreground) }
 .track .ground-line { position: absolute; transition: left 0.3s }
 

@@ -13,7 +13,13 @@ h2 { font: 700 20px/1.3 var(--font-heading) }
   text-align: center;
 }
 
-.grid :global(thead th) { font-size: 11.5px; line-height: 1.15; vertical-align: bottom; white-space: normal }
+.grid :global(thead th) {
+  font-size: 11.5px;
+  line-height: 1.15;
+  vertical-align: bottom;
+  white-space: normal;
+}
+
 .grid :global(tr > :first-child) { width: 82px; text-align: left }
 .grid :global(tr > :last-child) { width: 60px; text-align: right }
 
@@ -34,9 +40,26 @@ h2 { font: 700 20px/1.3 var(--font-heading) }
 
 .cell.is-now { background: var(--route); color: var(--on-route) }
 .cell.is-tip { box-shadow: inset 0 0 0 2px var(--route) }
-.cell.route-none:not(.is-now) { background: repeating-linear-gradient(135deg, var(--rule) 0 1px, transparent 1px 5px) }
-label.cell:hover, .cell:has(:focus-visible) { outline: 2px solid var(--foreground); outline-offset: -1px }
-.cell input { position: absolute; inset: 0; width: 100%; height: 100%; margin: 0; border-radius: 0; opacity: 0; cursor: pointer }
+
+.cell.route-none:not(.is-now) {
+  background: repeating-linear-gradient(135deg, var(--rule) 0 1px, transparent 1px 5px);
+}
+
+label.cell:hover, .cell:has(:focus-visible) {
+  outline: 2px solid var(--foreground);
+  outline-offset: -1px;
+}
+
+.cell input {
+  position: absolute;
+  inset: 0;
+  width: 100%;
+  height: 100%;
+  margin: 0;
+  border-radius: 0;
+  opacity: 0;
+  cursor: pointer;
+}
 
 .survival.late { font-weight: 700 }
 

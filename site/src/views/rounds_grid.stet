@@ -25,7 +25,8 @@ pub view RoundsGrid() {
     <div>
       <h2>"Correction rounds"</h2>
       <p class="hint">
-        "Pick how many times each desk sends the plans back. A cell shows who wins if only that desk changes."
+        "Pick how many times each desk sends the plans back. A cell shows who wins if only "
+        "that desk changes."
       </p>
     </div>
     <data_table.Table table={@table} label="Winner by desk and round" cards={false} class="grid">

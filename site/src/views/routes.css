@@ -12,7 +12,13 @@
 .route + .route { border-left: 1px solid var(--rule) }
 .route > :global(*) { padding: 8px 10px; border-top: 1px solid var(--rule) }
 
-.route > header { display: grid; grid-template-columns: minmax(0, 1fr); gap: 4px; border-top: 3px solid var(--route) }
+.route > header {
+  display: grid;
+  grid-template-columns: minmax(0, 1fr);
+  gap: 4px;
+  border-top: 3px solid var(--route);
+}
+
 header div { display: flex; align-items: center; gap: 3px }
 header input { flex: 1; font-size: 14px; font-weight: 700 }
 .standing { flex: 1 }

@@ -1,5 +1,13 @@
 section { gap: 8px; overflow-wrap: anywhere }
-h2 { display: flex; align-items: center; gap: 10px; font: 700 26px/1.15 var(--font-heading); color: var(--route) }
+
+h2 {
+  display: flex;
+  align-items: center;
+  gap: 10px;
+  font: 700 26px/1.15 var(--font-heading);
+  color: var(--route);
+}
+
 h2 :global(.letter) { width: 28px; height: 28px; font-size: 16px }
 
 .tipping-point {

@@ -1,5 +1,13 @@
 section { gap: 6px }
-label { display: grid; grid-template-columns: 108px minmax(0, 1fr) 40px; align-items: center; gap: 8px; font-weight: 400 }
+
+label {
+  display: grid;
+  grid-template-columns: 108px minmax(0, 1fr) 40px;
+  align-items: center;
+  gap: 8px;
+  font-weight: 400;
+}
+
 input { width: 100%; height: 22px; min-height: 0; margin: 0 }
 b { text-align: right }
 
