@@ -18,3 +18,9 @@ test "the items add up to the figure" (
   figures = compare(Project { ..depot(), routes: [route] }, rounds).outcomes[0].forecast.figures
   expect breakdown(route, rounds, measure).sum(item => item.amount) == figures.at(measure)
 }
+
+test "groundbreaking isn't put down to a review that only ends on the same day" {
+  alarms = Review { ..steady().reviews[2], first_days: 40, gates_ground: false }
+  route = Route { ..steady(), reviews: [steady().reviews[0], steady().reviews[1], alarms] }
+  expect breakdown(route, Rounds(), :groundbreaking).map(item => item.name) == ["Zoning", "Frame"]
+}

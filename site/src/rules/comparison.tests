@@ -39,3 +39,8 @@ test "the winner heads the ranking" (project: Project) {
   comparison = compare(project, project.rounds)
   if comparison.winner is some(winner) { expect comparison.ranking().first() == winner }
 }
+
+test "routes that are all late are scored against each other" {
+  comparison = compare(Project { ..depot(), deadline: date("2027-03-02") }, Rounds())
+  expect comparison.outcomes.map(outcome => outcome.score.total) == [666, 1000]
+}

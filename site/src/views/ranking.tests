@@ -25,3 +25,16 @@ test "the bars and the deadline are drawn on one 90-day calendar" {
   expect tab.texts(css(".lane .place")) == ["Out", "1"]
   expect tab.texts(css(".lane .margin")) == ["15 days late", "5 days to spare"]
 }
+
+test "a timeline gives its dates in words too" {
+  tab = open_project(depot())
+  expect tab.attribute(css(".lane.route-b .track"), "aria-label")
+    == "Breaks ground Mar 31, 2027. Final approval Apr 10, 2027."
+}
+
+test "the calendar stretches to a near deadline, but not to a distant one" {
+  tab = open_project(Project { ..depot(), deadline: date("2027-06-15") })
+  expect tab.count(css(".lane .deadline-line")) == 2
+  tab.type("Hard deadline", "2028-06-15")
+  expect tab.count(css(".lane .deadline-line")) == 0
+}

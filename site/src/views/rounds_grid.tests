@@ -24,6 +24,7 @@ test "picking a cell makes its route the winner, and moves the other rows" {
   expect tab.texts(css(".lane .place")) == ["1", "2"]
   expect tab.texts(css(".to-approval")) == ["May 10", "May 20"]
   expect grid_rows(tab) == ["AAAAAAA", "BBAAAAA", "AAAAABB"]
+  expect tab.texts(css("label.is-now")) == ["A", "A", "A"]
   tab.reload()
   expect tab.is_checked("Structural, 2 rounds")
 }

@@ -27,3 +27,8 @@ test "a route goes by its letter if its name is cleared" {
   enter(tab, "Name of route B", " ")
   expect tab.texts(css(".headline")) == ["Route B wins"]
 }
+
+test "no figure of a late route is called the best" {
+  tab = open_project(Project { ..depot(), deadline: date("2027-03-02") })
+  expect tab.texts(css(".route-b .figures dd")) == ["$20,000", "30 days", "40 days", "$4,000"]
+}
