@@ -1,11 +1,24 @@
 // Works out when each review starts and ends. Days are calendar days, counted from the filing date.
+import ./city { Desk }
 import ./review { Review, Reviews }
-import ./rounds { Rounds }
+import ./rounds { Rounds, max_rounds }
 
 pub data Span { start: Int, end: Int }
 
 // `spans` has an entry for each review, in the same order.
 pub data Schedule { spans: List<Span>, groundbreaking: Int, approval: Int }
+
+// The claims have their own words for a review's days, its waits and what groundbreaking needs.
+// They mustn't call the code's helpers for these, or one slip would change both.
+pub spec fn days_in_review(review: Review, rounds: Rounds) -> Int {
+  review.first_days + review.round_days * rounds.at(review.desk)
+}
+
+pub spec fn must_follow(later: Review, earlier: Review) -> Bool { later.waits_on.has(earlier.id) }
+
+pub spec fn holds_up_ground(reviews: [Review], review: Review) -> Bool {
+  review.gates_ground or every other in reviews { not other.gates_ground }
+}
 
 // A review takes just its own days. It starts on the filing date, or on the very day that the last
 // review it waits on ends, so a review that merely runs beside it adds nothing.
@@ -14,12 +27,12 @@ pub spec fn is_timed(reviews: [Review], rounds: Rounds, spans: [Span], at: Int) 
 
   start = spans[at].start
   0 <= start
-    and spans[at].end == start + reviews[at].days(rounds)
+    and spans[at].end == start + days_in_review(reviews[at], rounds)
     and every other in 0..at {
-      if reviews[at].waits_for(reviews[other]) { spans[other].end <= start }
+      if must_follow(reviews[at], reviews[other]) { spans[other].end <= start }
     }
     and (start == 0 or any other in 0..at {
-      reviews[at].waits_for(reviews[other]) and spans[other].end == start
+      must_follow(reviews[at], reviews[other]) and spans[other].end == start
     })
 }
 
@@ -36,11 +49,11 @@ pub fn Schedule.new(reviews: Reviews, rounds: Rounds) -> Schedule {
   claim every span in result.spans { span.end <= result.approval }
   claim any span in result.spans { span.end == result.approval }
   claim every at in 0..reviews.size {
-    if is_gate(reviews, reviews[at]) { result.spans[at].end <= result.groundbreaking }
+    if holds_up_ground(reviews, reviews[at]) { result.spans[at].end <= result.groundbreaking }
   }
 
   claim any at in 0..reviews.size {
-    is_gate(reviews, reviews[at]) and result.spans[at].end == result.groundbreaking
+    holds_up_ground(reviews, reviews[at]) and result.spans[at].end == result.groundbreaking
   }
 
   claim 0 <= result.groundbreaking <= result.approval
@@ -81,15 +94,29 @@ fn last_end(reviews: [Review], spans: [Span], is_chosen: fn(Review) -> Bool) -> 
 // However many reviews run side by side, together they take as long as the longest one.
 pub proof fn parallel_days_are_never_added(reviews: Reviews, rounds: Rounds) {
   require every review in reviews { review.waits_on.is_empty() }
-  claim any review in reviews { Schedule(reviews, rounds).approval == review.days(rounds) }
+  claim any review in reviews {
+    Schedule(reviews, rounds).approval == days_in_review(review, rounds)
+  }
 }
 
 pub proof fn no_review_starts_early(reviews: Reviews, rounds: Rounds) {
   spec spans = Schedule(reviews, rounds).spans
   claim every at in 0..reviews.size {
     every other in 0..reviews.size {
-      if reviews[at].waits_for(reviews[other]) { spans[other].end <= spans[at].start }
+      if must_follow(reviews[at], reviews[other]) { spans[other].end <= spans[at].start }
     }
+  }
+}
+
+// A round at one desk adds one round's days to each review there, and none to any other.
+pub proof fn a_round_lengthens_only_its_own_desk(reviews: Reviews, rounds: Rounds, desk: Desk) {
+  require rounds.at(desk) < max_rounds
+
+  spec before = Schedule(reviews, rounds).spans
+  spec after = Schedule(reviews, rounds.setting(desk, rounds.at(desk) + 1)).spans
+  claim every at in 0..reviews.size {
+    added = if reviews[at].desk == desk { reviews[at].round_days } else { 0 }
+    after[at].end - after[at].start == before[at].end - before[at].start + added
   }
 }
 
