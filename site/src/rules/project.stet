@@ -5,6 +5,7 @@ import ./city { Desk }
 import ./filings { Scope }
 import ./rounds { Rounds }
 import ./route { Letter, Route }
+import ./schedule { longest_route }
 import ./score { Weights }
 
 pub type PlanDate = Date where 2000 <= it.year <= 2199, "Enter a date from 2000 to 2199."
@@ -40,6 +41,10 @@ pub fn Project.deadline_day(self) -> Int? {
 }
 
 pub fn Project.date_of(self, day: Int) -> Date {
+  require 0 <= day <= longest_route
+  claim result.day_number() == @filed_on.day_number() + day
+  claim never panics
+
   @filed_on.plus_days(day)
     else panic("the longest possible route ends long before the calendar does")
 }

@@ -1,7 +1,10 @@
 // Works out when each review starts and ends. Days are calendar days, counted from the filing date.
 import ./city { Desk }
-import ./review { Review, Reviews }
+import ./review { Review, Reviews, max_reviews }
 import ./rounds { Rounds, max_rounds }
+
+// Thirty reviews in a row, each of which takes 999 days and then six rounds of as many.
+pub const longest_route = 209_790
 
 pub data Span { start: Int, end: Int }
 
@@ -56,12 +59,13 @@ pub fn Schedule.new(reviews: Reviews, rounds: Rounds) -> Schedule {
     holds_up_ground(reviews, reviews[at]) and result.spans[at].end == result.groundbreaking
   }
 
-  claim 0 <= result.groundbreaking <= result.approval
+  claim 0 <= result.groundbreaking <= result.approval <= longest_route
 
   var spans = List<Span>()
   for next, review in reviews {
     invariant spans.size == next
     invariant every at in 0..next { is_timed(reviews, rounds, spans, at) }
+    invariant every span in spans { span.end <= next * (longest_route / max_reviews) }
 
     start = last_end(reviews, spans, other => review.waits_for(other))
     spans.push(Span { start, end: start + review.days(rounds) })
