@@ -1,9 +1,9 @@
 // Weighs a project's routes against each other, and picks the winner.
 import ./project { Project }
 import ./rounds { Rounds }
-import ./route { Route }
+import ./route { Route, all_exposure, all_fees }
 import ./schedule { Schedule }
-import ./score { Figure, Figures, Measure, Score, worse_figures_never_score_higher }
+import ./score { Figure, Figures, Measure, Score, is_scored, worse_figures_never_score_higher }
 
 // What happens to a route, whatever the other routes do. `spare_days` is negative if it misses the
 // deadline, and none if there's no deadline.
@@ -26,6 +26,17 @@ fn Forecast.new(project: Project, route: Route, rounds: Rounds) -> Forecast {
   claim result.schedule == Schedule(route.reviews, rounds)
   claim result.figures.groundbreaking == result.schedule.groundbreaking
   claim result.figures.approval == result.schedule.approval
+  claim result.figures.cost == all_fees(route, rounds)
+  claim result.figures.risk == all_exposure(route, rounds)
+
+  // The days to spare run from the date of the milestone that's due to the date of the deadline.
+  claim (result.spare_days is none) == (project.deadline is none)
+  claim if project.deadline is some(deadline) {
+    figures = result.figures
+    due = if project.deadline_for == :approval { figures.approval } else { figures.groundbreaking }
+    result.spare_days is some(spare)
+      and project.date_of(due).day_number() + spare == deadline.day_number()
+  }
 
   schedule = Schedule(route.reviews, rounds)
   figures = Figures {
@@ -59,7 +70,27 @@ fn Outcome.rank_key(self) -> (Bool, Int, Int, Int, Int, Int) {
 }
 
 // A route that can't win doesn't set the bar for those that can.
+spec fn sets_the_bar(project: Project, route: Route, rounds: Rounds) -> Bool {
+  not misses_deadline(project, route, rounds)
+    or every other in project.routes { misses_deadline(project, other, rounds) }
+}
+
 fn best_figures(forecasts: [Forecast]) -> Figures {
+  spec is_hopeless = every forecast in forecasts { forecast.is_late() }
+  claim every measure: Measure {
+    every forecast in forecasts {
+      if is_hopeless or not forecast.is_late() {
+        result.at(measure) <= forecast.figures.at(measure)
+      }
+    }
+  }
+
+  claim every measure: Measure {
+    forecasts.is_empty() or any forecast in forecasts {
+      (is_hopeless or not forecast.is_late()) and result.at(measure) == forecast.figures.at(measure)
+    }
+  }
+
   are_all_late = forecasts.all(forecast => forecast.is_late())
   rivals = forecasts.filter(forecast => are_all_late or not forecast.is_late())
   Figures {
@@ -102,6 +133,26 @@ pub fn compare(project: Project, rounds: Rounds) -> Comparison {
 
   claim if result.winner is some(winner) {
     every other in result.outcomes { result.outcomes[winner].rank_key() <= other.rank_key() }
+  }
+
+  // Each best figure is the least among the routes that set the bar, and is one of theirs.
+  claim every measure: Measure {
+    every at in 0..routes.size {
+      if sets_the_bar(project, routes[at], rounds) {
+        result.best.at(measure) <= result.outcomes[at].forecast.figures.at(measure)
+      }
+    }
+  }
+
+  claim every measure: Measure {
+    any at in 0..routes.size {
+      sets_the_bar(project, routes[at], rounds)
+        and result.best.at(measure) == result.outcomes[at].forecast.figures.at(measure)
+    }
+  }
+
+  claim every outcome in result.outcomes {
+    is_scored(outcome.score, outcome.forecast.figures, result.best, project.weights)
   }
 
   forecasts = project.routes.map(route => Forecast(project, route, rounds))

@@ -56,6 +56,10 @@ pub fn points_on_offer(weights: Weights) -> ByMeasure<Points> {
     }
   }
 
+  claim if sum == 0 {
+    every measure: Measure { result.at(measure) * 4 == full_score }
+  }
+
   whole = weights.cost + weights.groundbreaking + weights.approval + weights.risk
   if whole == 0 {
     return ByMeasure { cost: 250, groundbreaking: 250, approval: 250, risk: 250 }
@@ -80,7 +84,26 @@ fn points_earned(on_offer: Points, figure: Figure, best: Figure) -> Points {
   if figure <= best { on_offer } else { on_offer * best / figure }
 }
 
+// A part is its points on offer × the best figure ÷ the route's figure, rounded down. A late route
+// can beat the best figure, and still earns no more than is on offer.
+pub spec fn is_earned(part: Int, on_offer: Int, figure: Int, best: Int) -> Bool {
+  if figure <= best { return part == on_offer }
+  part * figure <= on_offer * best < (part + 1) * figure
+}
+
+pub spec fn is_scored(score: Score, figures: Figures, best: Figures, weights: Weights) -> Bool {
+  (parts, offer) = (score.parts, points_on_offer(weights))
+  is_earned(parts.cost, offer.cost, figures.cost, best.cost)
+    and is_earned(
+      parts.groundbreaking, offer.groundbreaking, figures.groundbreaking, best.groundbreaking,
+    )
+    and is_earned(parts.approval, offer.approval, figures.approval, best.approval)
+    and is_earned(parts.risk, offer.risk, figures.risk, best.risk)
+}
+
 pub fn Score.new(figures: Figures, best: Figures, weights: Weights) -> Score {
+  claim is_scored(result, figures, best, weights)
+
   offer = points_on_offer(weights)
   cost = points_earned(offer.cost, figures.cost, best.cost)
   groundbreaking = points_earned(offer.groundbreaking, figures.groundbreaking, best.groundbreaking)
@@ -93,9 +116,36 @@ pub fn Score.new(figures: Figures, best: Figures, weights: Weights) -> Score {
   }
 }
 
+// The claims, the code and the views all read a measure by `at`, so it's pinned down here.
+pub proof fn each_measure_reads_its_own_field(values: ByMeasure<Int>) {
+  claim values.at(:cost) == values.cost and values.at(:groundbreaking) == values.groundbreaking
+  claim values.at(:approval) == values.approval and values.at(:risk) == values.risk
+}
+
+// An opened score has a line for each of `Measure.all`.
+pub proof fn the_lines_of_a_score_add_up(score: Score) {
+  claim Measure.all.sum(measure => score.parts.at(measure)) == score.total
+}
+
+pub proof fn what_she_gives_no_weight_earns_nothing(
+  figures: Figures,
+  best: Figures,
+  weights: Weights,
+  ignored: Measure,
+  weighted: Measure,
+) {
+  require weights.at(ignored) == 0 and weights.at(weighted) > 0
+  claim Score(figures, best, weights).parts.at(ignored) == 0
+}
+
+pub proof fn a_heavier_weight_offers_more(weights: Weights, light: Measure, heavy: Measure) {
+  require weights.at(light) < weights.at(heavy)
+  claim points_on_offer(weights).at(light) < points_on_offer(weights).at(heavy)
+}
+
 pub proof fn scores_are_out_of_100(figures: Figures, best: Figures, weights: Weights) {
-  claim 0 <= Score(figures, best, weights).total <= full_score
-  claim Score(best, best, weights).total == full_score
+  claim 0 <= Score(figures, best, weights).total <= 100 * 10
+  claim Score(best, best, weights).total == 100 * 10
 }
 
 pub proof fn worse_figures_never_score_higher(
