@@ -56,6 +56,24 @@ fn Forecast.new(project: Project, route: Route, rounds: Rounds) -> Forecast {
 
 pub fn Forecast.is_late(self) -> Bool { @spare_days is some(spare) and spare < 0 }
 
+// The order of the routes, as the claims have it. It mustn't call `rank_key`.
+pub spec fn Comparison.ranks_ahead(self, first: Size, second: Size) -> Bool {
+  require first < @outcomes.size and second < @outcomes.size
+
+  (one, other) = (@outcomes[first], @outcomes[second])
+  (ours, theirs) = (one.forecast.figures, other.forecast.figures)
+  if one.forecast.is_late() != other.forecast.is_late() { return other.forecast.is_late() }
+  if one.score.total != other.score.total { return one.score.total > other.score.total }
+  if ours.approval != theirs.approval { return ours.approval < theirs.approval }
+  if ours.groundbreaking != theirs.groundbreaking {
+    return ours.groundbreaking < theirs.groundbreaking
+  }
+
+  if ours.cost != theirs.cost { return ours.cost < theirs.cost }
+  if ours.risk != theirs.risk { return ours.risk < theirs.risk }
+  first < second
+}
+
 // The least of these ranks first. Equal scores go to the earlier approval, and so on down.
 fn Outcome.rank_key(self) -> (Bool, Int, Int, Int, Int, Int) {
   figures = @forecast.figures
@@ -132,7 +150,7 @@ pub fn compare(project: Project, rounds: Rounds) -> Comparison {
   }
 
   claim if result.winner is some(winner) {
-    every other in result.outcomes { result.outcomes[winner].rank_key() <= other.rank_key() }
+    every other in 0..routes.size { other == winner or result.ranks_ahead(winner, other) }
   }
 
   // Each best figure is the least among the routes that set the bar, and is one of theirs.
@@ -175,6 +193,7 @@ fn pick_winner(outcomes: [Outcome]) -> Size? {
 
   claim if result is some(winner) {
     every other in outcomes { outcomes[winner].rank_key() <= other.rank_key() }
+      and every left in 0..winner { outcomes[winner].rank_key() < outcomes[left].rank_key() }
   }
 
   var leader: Size? = none
@@ -189,7 +208,36 @@ fn pick_winner(outcomes: [Outcome]) -> Size? {
 
 // The routes' positions, from first place to last. Those that miss the deadline come at the end.
 pub fn Comparison.ranking(self) -> List<Size> {
+  claim result.size == @outcomes.size
+  claim every position in result { position < @outcomes.size }
+  claim every position in 0..@outcomes.size { result.has(position) }
+  claim every lower in 0..result.size {
+    every higher in 0..lower { @ranks_ahead(result[higher], result[lower]) }
+  }
+
   List.filled_by(@outcomes.size, at => Size(at)).sorted_by(at => @outcomes[at].rank_key())
+}
+
+pub proof fn the_winner_heads_the_ranking(project: Project, rounds: Rounds) {
+  spec comparison = compare(project, rounds)
+  claim if comparison.winner is some(winner) { comparison.ranking()[0] == winner }
+
+  if comparison.winner is some(winner) { what_ranks_ahead_of_all_is_first(comparison, winner) }
+}
+
+proof fn what_ranks_ahead_of_all_is_first(comparison: Comparison, leader: Size) {
+  require leader < comparison.outcomes.size
+  require every other in 0..comparison.outcomes.size {
+    other == leader or comparison.ranks_ahead(leader, other)
+  }
+
+  claim comparison.ranking()[0] == leader
+
+  spec ranking = comparison.ranking()
+  prove ranking.has(leader)
+  if ranking.find(leader) is some(place) and place > 0 {
+    prove comparison.ranks_ahead(ranking[0], ranking[place])
+  }
 }
 
 // Whatever the weights and the rounding, she's never told to pass over a route that's on time, is
