@@ -49,8 +49,19 @@ pub fn Project.date_of(self, day: Int) -> Date {
     else panic("the longest possible route ends long before the calendar does")
 }
 
-// The desks that review something on any route.
+pub spec fn Project.goes_to(self, desk: Desk) -> Bool {
+  any route in @routes {
+    any review in route.reviews { review.desk == desk }
+  }
+}
+
+// The desks that review something on any route, in the city's order.
 pub fn Project.desks(self) -> List<Desk> {
+  claim every desk: Desk { result.has(desk) == @goes_to(desk) }
+  claim every later in 0..result.size {
+    every earlier in 0..later { Int(result[earlier]) < Int(result[later]) }
+  }
+
   Desk.all.filter(desk => @routes.any(route => route.reviews.any(review => review.desk == desk)))
 }
 

@@ -21,6 +21,7 @@ pub fn Rounds.at(self, desk: Desk) -> RoundCount { @counts[Int(desk)] }
 pub fn Rounds.setting(self, desk: Desk, count: RoundCount) -> Rounds {
   claim result.at(desk) == count
   claim every other: Desk { other == desk or result.at(other) == @at(other) }
+  claim if count == @at(desk) { identical(result, self) }
 
   var counts = @counts
   counts[Int(desk)] = count

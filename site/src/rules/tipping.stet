@@ -16,20 +16,46 @@ spec fn winner_at(project: Project, desk: Desk, round: RoundCount) -> Size? {
   compare(project, project.rounds.setting(desk, round)).winner
 }
 
+// The winner that the headline names.
+spec fn winner_now(project: Project) -> Size? { compare(project, project.rounds).winner }
+
+// This round is still to come and changes the winner, and the winner survives each one before it.
+spec fn is_tipping_point(project: Project, desk: Desk, round: RoundCount) -> Bool {
+  round > project.rounds.at(desk)
+    and winner_at(project, desk, round) != winner_now(project)
+    and holds_through(project, desk, round - 1)
+}
+
+spec fn holds_through(project: Project, desk: Desk, last: Int) -> Bool {
+  every round in project.rounds.at(desk)..=max_rounds {
+    if round <= last { winner_at(project, desk, round) == winner_now(project) }
+  }
+}
+
+// All that a row shows is true of the project, and its picked cell agrees with the headline.
+spec fn is_true_row(project: Project, row: DeskRow) -> Bool {
+  row.now == project.rounds.at(row.desk)
+    and row.winners.size == max_rounds + 1
+    and every round in 0..=max_rounds { row.winners[round] == winner_at(project, row.desk, round) }
+    and row.winners[row.now] == winner_now(project)
+    and match row.tips_at {
+      some(round) => is_tipping_point(project, row.desk, round)
+      none => holds_through(project, row.desk, max_rounds)
+    }
+}
+
+// Each desk in use has a true row, and no other desk has any.
+pub spec fn is_true_grid(project: Project, grid: [DeskRow]) -> Bool {
+  every row in grid { project.goes_to(row.desk) and is_true_row(project, row) }
+    and every desk: Desk {
+      if project.goes_to(desk) {
+        any row in grid { row.desk == desk }
+      }
+    }
+}
+
 fn DeskRow.new(project: Project, desk: Desk) -> DeskRow {
-  spec leader = winner_at(project, desk, project.rounds.at(desk))
-  claim result.desk == desk and result.now == project.rounds.at(desk)
-  claim result.winners.size == max_rounds + 1
-  claim every round in 0..=max_rounds { result.winners[round] == winner_at(project, desk, round) }
-
-  // The named round does change the winner, and the leader survives every round before it.
-  claim if result.tips_at is some(round) {
-    round > result.now and winner_at(project, desk, round) != leader
-  }
-
-  claim every round in result.now..=max_rounds {
-    if round <= result.now + result.rounds_survived() { winner_at(project, desk, round) == leader }
-  }
+  claim result.desk == desk and is_true_row(project, result)
 
   now = project.rounds.at(desk)
   winners = List.filled_by(
@@ -52,7 +78,20 @@ pub fn DeskRow.rounds_survived(self) -> Int {
   if @tips_at is some(round) { round - @now - 1 } else { max_rounds - @now }
 }
 
+pub proof fn the_lead_survives_just_the_rounds_shown(project: Project, row: DeskRow) {
+  require is_true_row(project, row)
+
+  spec last = row.now + row.rounds_survived()
+  claim row.now <= last <= max_rounds and holds_through(project, row.desk, last)
+  claim last == max_rounds or not holds_through(project, row.desk, last + 1)
+}
+
 pub fn tipping_grid(project: Project) -> List<DeskRow> {
+  claim is_true_grid(project, result)
+  claim every later in 0..result.size {
+    every earlier in 0..later { result[earlier].desk != result[later].desk }
+  }
+
   project.desks().map(desk => DeskRow(project, desk))
 }
 
