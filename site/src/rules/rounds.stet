@@ -34,6 +34,13 @@ pub spec fn Rounds.is_at_most(self, other: Rounds) -> Bool {
 
 // Returns none if that would take any of the desks past the most rounds there can be.
 pub fn Rounds.adding(self, extra: Int, desks: [Desk]) -> Rounds? {
+  claim (result is none) == any desk in desks { not 0 <= @at(desk) + extra <= max_rounds }
+  claim if result is some(added) {
+    every desk: Desk {
+      added.at(desk) == @at(desk) + if desks.has(desk) { extra } else { 0 }
+    }
+  }
+
   var rounds = self
   for desk in desks {
     rounds = rounds.setting(desk, try RoundCount.of(@at(desk) + extra))

@@ -104,13 +104,53 @@ pub fn nearest_tips(grid: [DeskRow]) -> List<DeskRow> {
     }
   }
 
+  // They're rows of the grid, and none that ties for nearest is left out.
+  claim every near in result { grid.has(near) }
+  claim every near in result {
+    every row in grid {
+      if row.tips_at is not none and row.rounds_survived() == near.rounds_survived() {
+        result.has(row)
+      }
+    }
+  }
+
   tipping = grid.filter(row => row.tips_at is not none)
   fewest = tipping.map(row => row.rounds_survived()).min() else return []
   tipping.filter(row => row.rounds_survived() == fewest)
 }
 
-// The fewest further rounds that change the winner, if every desk adds them at once.
+// Each desk in use has added this many rounds to the project's, and the others have added none.
+spec fn has_slipped(project: Project, rounds: Rounds, extra: Int) -> Bool {
+  every desk: Desk {
+    rounds.at(desk) == project.rounds.at(desk) + if project.goes_to(desk) { extra } else { 0 }
+  }
+}
+
+spec fn survives_slipping(project: Project, extra: Int) -> Bool {
+  every rounds: Rounds {
+    if has_slipped(project, rounds, extra) {
+      compare(project, rounds).winner == winner_now(project)
+    }
+  }
+}
+
+// The fewest further rounds that change the winner, if every desk adds them at once. The search
+// ends when any desk runs out of rounds.
 pub fn tip_at_every_desk(project: Project) -> (Int, Rounds)? {
+  claim if result is some((extra, rounds)) {
+    extra >= 1
+      and has_slipped(project, rounds, extra)
+      and compare(project, rounds).winner != winner_now(project)
+  }
+
+  claim if result is some((extra, _)) {
+    every fewer in 1..extra { survives_slipping(project, fewer) }
+  }
+
+  claim if result is none {
+    every extra in 1..=max_rounds { survives_slipping(project, extra) }
+  }
+
   leader = compare(project, project.rounds).winner
   for extra in 1..=max_rounds {
     rounds = try project.rounds.adding(extra, project.desks())
@@ -120,17 +160,57 @@ pub fn tip_at_every_desk(project: Project) -> (Int, Rounds)? {
   none
 }
 
+// The route wins each cell of the stretch, and neither of the cells beside it.
+spec fn is_whole_run(row: DeskRow, position: Size, stretch: Stretch) -> Bool {
+  stretch.desk == row.desk
+    and stretch.first <= stretch.last < row.winners.size
+    and every round in stretch.first..=stretch.last { row.winners[round] == position }
+    and (stretch.first == 0 or row.winners[stretch.first - 1] != position)
+    and (stretch.last + 1 == row.winners.size or row.winners[stretch.last + 1] != position)
+}
+
+spec fn covers(stretches: [Stretch], desk: Desk, round: Int) -> Bool {
+  any stretch in stretches {
+    stretch.desk == desk and stretch.first <= round <= stretch.last
+  }
+}
+
 // Everywhere on the grid that the route at this position leads.
 pub fn leading_stretches(grid: [DeskRow], position: Size) -> List<Stretch> {
-  var stretches = List<Stretch>()
-  for row in grid {
-    for round, winner in row.winners {
-      if winner != position { continue }
-      if round > 0 and row.winners[round - 1] == position {
-        stretches[stretches.size - 1].last = round
-      } else {
-        stretches.push(Stretch { desk: row.desk, first: round, last: round })
-      }
+  claim every stretch in result {
+    any row in grid { is_whole_run(row, position, stretch) }
+  }
+
+  claim every row in grid {
+    every round in 0..row.winners.size {
+      if row.winners[round] == position { covers(result, row.desk, round) }
+    }
+  }
+
+  grid.flat_map(row => row.stretches(position))
+}
+
+fn DeskRow.stretches(self, position: Size) -> List<Stretch> {
+  claim every stretch in result { is_whole_run(self, position, stretch) }
+  claim every round in 0..@winners.size {
+    if @winners[round] == position { covers(result, @desk, round) }
+  }
+
+  var stretches = List<Stretch>(), first = 0
+  for round, winner in @winners {
+    invariant 0 <= first <= round
+    invariant every stretch in stretches { is_whole_run(self, position, stretch) }
+    invariant every cell in first..round { @winners[cell] == position }
+    invariant first == 0 or @winners[first - 1] != position
+    invariant every cell in 0..round {
+      is_open = cell >= first and round < @winners.size and @winners[round] == position
+      if @winners[cell] == position { is_open or covers(stretches, @desk, cell) }
+    }
+
+    if winner != position {
+      first = round + 1
+    } else if round + 1 == @winners.size or @winners[round + 1] != position {
+      stretches.push(Stretch { desk: @desk, first, last: round })
     }
   }
 
