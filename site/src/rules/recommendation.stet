@@ -1,8 +1,11 @@
 // Puts a comparison into the few sentences that the expediter sends to the developer.
+import ./city { Desk }
 import ./comparison { Comparison, compare }
 import ./project { Project }
 import ./rounds { Rounds, max_rounds }
-import ./tipping { DeskRow, nearest_tips, tip_at_every_desk }
+import ./tipping {
+  Cut, DeskRow, is_true_grid, nearest_tips, smallest_cut, tip_at_every_desk, winner_at,
+}
 import ./wording { dollars, long_date, margin, points }
 
 pub data Recommendation { headline: Text, summary: Text, tipping_point: Text, assumptions: Text }
@@ -89,19 +92,33 @@ fn nearest_miss(project: Project, comparison: Comparison) -> Text {
   "{project.routes[position].title()} comes closest, at {margin(closest)}."
 }
 
-// Names the smallest cut at one desk that would bring some route back inside the deadline.
-fn way_back(project: Project, grid: [DeskRow]) -> Text {
-  for fewer in 1..=max_rounds {
-    for row in grid {
-      round = row.now - fewer
-      if round >= 0 and row.winners[round] is some(winner) {
-        rescued = project.routes[winner].title()
-        return "Holding {row.desk.label} to {wording.rounds(round)} would put {rescued} on time."
+// Every route is still late after any cut of up to this many rounds at one desk.
+spec fn no_cut_helps(project: Project, fewer: Int) -> Bool {
+  every desk: Desk {
+    every round in 0..project.rounds.at(desk) {
+      if project.goes_to(desk) and project.rounds.at(desk) - round <= fewer {
+        winner_at(project, desk, round) is none
       }
     }
   }
+}
 
-  "Cutting rounds at any one desk isn't enough to meet it."
+fn way_back(project: Project, grid: [DeskRow]) -> Text {
+  claim if is_true_grid(project, grid) {
+    match smallest_cut(grid) {
+      some(Cut { desk, round, winner }) => round < project.rounds.at(desk)
+        and winner_at(project, desk, round) == winner
+        and no_cut_helps(project, project.rounds.at(desk) - round - 1)
+        and result
+          == "Holding {desk.label} to {wording.rounds(round)} would put {project.routes[winner].title()} on time."
+      none => no_cut_helps(project, max_rounds)
+    }
+  }
+
+  Cut { desk, round, winner } =
+    smallest_cut(grid) else return "Cutting rounds at any one desk isn't enough to meet it."
+  rescued = project.routes[winner].title()
+  "Holding {desk.label} to {wording.rounds(round)} would put {rescued} on time."
 }
 
 fn assumptions(project: Project) -> Text {

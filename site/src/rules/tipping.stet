@@ -12,15 +12,18 @@ pub data DeskRow { key desk: Desk, now: RoundCount, winners: List<Size?>, tips_a
 // A run of rounds at one desk, through which one route leads.
 pub data Stretch { desk: Desk, first: RoundCount, last: RoundCount }
 
-spec fn winner_at(project: Project, desk: Desk, round: RoundCount) -> Size? {
+// With a desk held to this round, this route would win.
+pub data Cut { desk: Desk, round: RoundCount, winner: Size }
+
+pub spec fn winner_at(project: Project, desk: Desk, round: RoundCount) -> Size? {
   compare(project, project.rounds.setting(desk, round)).winner
 }
 
 // The winner that the headline names.
-spec fn winner_now(project: Project) -> Size? { compare(project, project.rounds).winner }
+pub spec fn winner_now(project: Project) -> Size? { compare(project, project.rounds).winner }
 
 // This round is still to come and changes the winner, and the winner survives each one before it.
-spec fn is_tipping_point(project: Project, desk: Desk, round: RoundCount) -> Bool {
+pub spec fn is_tipping_point(project: Project, desk: Desk, round: RoundCount) -> Bool {
   round > project.rounds.at(desk)
     and winner_at(project, desk, round) != winner_now(project)
     and holds_through(project, desk, round - 1)
@@ -117,6 +120,87 @@ pub fn nearest_tips(grid: [DeskRow]) -> List<DeskRow> {
   tipping = grid.filter(row => row.tips_at is not none)
   fewest = tipping.map(row => row.rounds_survived()).min() else return []
   tipping.filter(row => row.rounds_survived() == fewest)
+}
+
+// No desk changes the winner in fewer further rounds than this one does.
+pub spec fn is_nearest_tip(project: Project, desk: Desk, round: RoundCount) -> Bool {
+  further = round - project.rounds.at(desk)
+  project.goes_to(desk) and is_tipping_point(project, desk, round) and every other: Desk {
+    if project.goes_to(other) {
+      holds_through(project, other, project.rounds.at(other) + further - 1)
+    }
+  }
+}
+
+pub spec fn no_desk_tips(project: Project) -> Bool {
+  every desk: Desk {
+    if project.goes_to(desk) { holds_through(project, desk, max_rounds) }
+  }
+}
+
+// This says what `nearest_tips` means for the project, without `rounds_survived`.
+pub proof fn the_nearest_tips_are_the_projects(project: Project, grid: [DeskRow]) {
+  require is_true_grid(project, grid)
+
+  spec tips = nearest_tips(grid)
+  claim tips.is_empty() == no_desk_tips(project)
+  claim every row in tips {
+    row.tips_at is some(round) and is_nearest_tip(project, row.desk, round)
+  }
+}
+
+pub proof fn no_nearest_tip_is_left_out(
+  project: Project,
+  grid: [DeskRow],
+  desk: Desk,
+  round: RoundCount,
+) {
+  require is_true_grid(project, grid) and is_nearest_tip(project, desk, round)
+
+  spec tips = nearest_tips(grid)
+  claim any row in tips { row.desk == desk and row.tips_at == round }
+
+  if grid.first_where(row => row.desk == desk) is some(row) {
+    prove row.tips_at == round
+    the_nearest_tips_are_the_projects(project, grid)
+    prove tips.size > 0
+    prove row.rounds_survived() == tips[0].rounds_survived()
+    prove tips.has(row)
+  }
+}
+
+// The smallest cut at one desk that would bring some route back inside the deadline.
+pub fn smallest_cut(grid: [DeskRow]) -> Cut? {
+  claim if result is some(cut) {
+    any row in grid {
+      row.desk == cut.desk
+        and cut.round < row.now
+        and row.winners.get(cut.round) == some(some(cut.winner))
+        and every other in grid { stays_late(other, row.now - cut.round - 1) }
+    }
+  }
+
+  claim if result is none {
+    every row in grid { stays_late(row, max_rounds) }
+  }
+
+  for fewer in 1..=max_rounds {
+    for row in grid {
+      round = row.now - fewer
+      if round >= 0 and row.winners[round] is some(winner) {
+        return Cut { desk: row.desk, round, winner }
+      }
+    }
+  }
+
+  none
+}
+
+// No cut of up to this many rounds gives the row a winner.
+spec fn stays_late(row: DeskRow, fewer: Int) -> Bool {
+  every round in 0..row.winners.size {
+    if row.now - fewer <= round < row.now { row.winners[round] is none }
+  }
 }
 
 // Each desk in use has added this many rounds to the project's, and the others have added none.
