@@ -1,10 +1,12 @@
 // Puts a comparison into the few sentences that the expediter sends to the developer.
 import ./city { Desk }
-import ./comparison { Comparison, compare }
+import ./comparison { Comparison, compare, misses_deadline }
 import ./project { Project }
-import ./rounds { Rounds, max_rounds }
+import ./rounds { RoundCount, Rounds, max_rounds }
 import ./tipping {
-  Cut, DeskRow, is_true_grid, nearest_tips, smallest_cut, tip_at_every_desk, winner_at,
+  Cut, DeskRow, is_nearest_tip, is_true_grid, nearest_tips, no_desk_tips,
+  no_nearest_tip_is_left_out, smallest_cut, the_nearest_tips_are_the_projects, tip_at_every_desk,
+  winner_at, winner_now,
 }
 import ./wording { dollars, long_date, margin, points }
 
@@ -15,6 +17,18 @@ pub fn Recommendation.new(
   comparison: Comparison,
   grid: [DeskRow],
 ) -> Recommendation {
+  spec is_current = comparison == compare(project, project.rounds) and is_true_grid(project, grid)
+  claim if is_current and winner_now(project) is some(leader) {
+    result.headline == project.routes[leader].title()
+      and opens_with_nearest_tip(result.tipping_point, project, leader)
+      and names_each_nearest_tip(result.tipping_point, project)
+  }
+
+  claim if is_current and winner_now(project) is none {
+    result.headline == "No route meets the deadline"
+      and result.tipping_point == way_back(project, grid)
+  }
+
   winner = comparison.winner else return Recommendation {
     headline: "No route meets the deadline",
     summary: nearest_miss(project, comparison),
@@ -31,6 +45,8 @@ pub fn Recommendation.new(
 }
 
 pub fn Recommendation.message(self, project: Project) -> Text {
+  claim result.contains("Tipping point: {@tipping_point}")
+
   heading = "{project.title()}: {@headline}."
   "{heading}\n\n{@summary}\n\nTipping point: {@tipping_point}\n\n{@assumptions}"
 }
@@ -57,13 +73,70 @@ fn lead(project: Project, comparison: Comparison, winner: Size) -> Text {
   }
 }
 
+spec fn opens_with_nearest_tip(text: Str, project: Project, leader: Size) -> Bool {
+  if no_desk_tips(project) { return text.starts_with("No single desk changes the winner") }
+  any desk: Desk {
+    any round: RoundCount { opens_with_tip(text, project, leader, desk, round) }
+  }
+}
+
+spec fn opens_with_tip(
+  text: Str,
+  project: Project,
+  leader: Size,
+  desk: Desk,
+  round: RoundCount,
+) -> Bool {
+  rounds = project.rounds.setting(desk, round)
+  is_nearest_tip(project, desk, round)
+    and text.starts_with("{desk.label} round {round} would {consequence(project, leader, rounds)}.")
+}
+
+spec fn names_tip(text: Str, desk: Desk, round: RoundCount) -> Bool {
+  opaque
+  text.contains("{desk.label} round {round}")
+}
+
+spec fn names_each_nearest_tip(text: Str, project: Project) -> Bool {
+  every desk: Desk {
+    every round: RoundCount {
+      if is_nearest_tip(project, desk, round) { names_tip(text, desk, round) }
+    }
+  }
+}
+
 fn one_desk_tip(project: Project, leader: Size, grid: [DeskRow]) -> Text {
+  claim if is_true_grid(project, grid) { opens_with_nearest_tip(result, project, leader) }
+  claim if is_true_grid(project, grid) { names_each_nearest_tip(result, project) }
+
+  proof {
+    if is_true_grid(project, grid) { the_nearest_tips_are_the_projects(project, grid) }
+  }
+
   tips = nearest_tips(grid).filter_map(row => (row.desk, try row.tips_at))
+  prove every desk: Desk {
+    every round: RoundCount {
+      if is_true_grid(project, grid) and is_nearest_tip(project, desk, round) {
+        tips.has((desk, round))
+      }
+    }
+  } by {
+    no_nearest_tip_is_left_out(project, grid, desk, round)
+  }
+
   (desk, round) =
     tips.first() else return "No single desk changes the winner by round {max_rounds}."
 
+  tip_sentences(tips, consequence(project, leader, project.rounds.setting(desk, round)))
+}
+
+fn tip_sentences(tips: [(Desk, RoundCount)], consequence_of_first: Str) -> Text {
+  require not tips.is_empty()
+  claim result.starts_with("{tips[0].0.label} round {tips[0].1} would {consequence_of_first}.")
+  claim every tip in tips { names_tip(result, tip.0, tip.1) }
+
   names = tips.map(tip => "{tip.0.label} round {tip.1}")
-  sentence = "{names[0]} would {consequence(project, leader, project.rounds.setting(desk, round))}."
+  sentence = "{names[0]} would {consequence_of_first}."
   if names.size == 1 { return sentence }
   "{sentence} {wording.listed(names[1..], "or")} would also change the winner."
 }
@@ -74,6 +147,13 @@ fn every_desk_tip(project: Project, leader: Size) -> Text {
 }
 
 fn consequence(project: Project, leader: Size, rounds: Rounds) -> Text {
+  claim match compare(project, rounds).winner {
+    none => result == "leave no route that meets the deadline"
+    some(next) => result.ends_with("hand the lead to {project.routes[next].title()}")
+      and result.starts_with("push it past the deadline")
+        == misses_deadline(project, project.routes[leader], rounds)
+  }
+
   after = compare(project, rounds)
   winner = after.winner else return "leave no route that meets the deadline"
   handover = "hand the lead to {project.routes[winner].title()}"

@@ -29,6 +29,8 @@ pub fn margin(spare_days: Int) -> Text {
 }
 
 pub fn listed(items: [Text], conjunction: Str) -> Text {
+  claim every item in items { result.contains(item) }
+
   if items.size < 2 { return items.join("") }
   "{items[..items.size - 1].join(", ")} {conjunction} {items[items.size - 1]}"
 }
