@@ -14,7 +14,7 @@ import ./review_editor { ReviewEditor }
 
 pub view ReviewList(route: Route, schedule: Schedule) {
   var open_id: Int? = none
-  live critical_ids = chain_to_approval(route.reviews, schedule).map(review => review.id)
+  live critical = chain_to_approval(route.reviews, schedule)
 
   fn add_review(desk: Desk) {
     @open_id = route.unused_review_id()
@@ -38,7 +38,7 @@ pub view ReviewList(route: Route, schedule: Schedule) {
     for at, review in route.reviews {
       span = schedule.spans.get(at) else continue
       is_open = @open_id == review.id
-      <div class="review" class.is-open={is_open} class.is-critical={@critical_ids.has(review.id)}>
+      <div class="review" class.is-open={is_open} class.is-critical={@critical.has(Size(at))}>
         <button
           class="plain"
           aria-label="{review.title()}, route {route.letter.label}"
