@@ -13,6 +13,13 @@ pub fn possible_waits(reviews: Reviews, id: Int) -> List<Review> {
 
 // Returns none if the reviews would then wait on each other in a circle.
 pub fn with_waits(reviews: Reviews, id: Int, waits_on: [Int]) -> Reviews? {
+  // No review is lost or repeated, and nothing changes but the order and that review's waits.
+  claim if result is some(after) {
+    after.size == reviews.size and every review in reviews {
+      after.has(if review.id == id { Review { ..review, waits_on } } else { review })
+    }
+  }
+
   put_in_order(reviews.map(review => if review.id == id {
     Review { ..review, waits_on }
   } else {
@@ -22,8 +29,12 @@ pub fn with_waits(reviews: Reviews, id: Int, waits_on: [Int]) -> Reviews? {
 
 // Moves a review down only as far as it has to go to follow all that it waits on.
 fn put_in_order(take unplaced: List<Review>) -> Reviews? {
+  claim if result is some(ordered) { is_permutation(ordered, old unplaced) }
+
   var placed = List<Review>()
   while not unplaced.is_empty() {
+    invariant is_permutation(placed + unplaced, old unplaced)
+
     ready = try unplaced.find_where(review => not unplaced.any(other => review.waits_for(other)))
     placed.push(unplaced.remove(ready))
   }
@@ -31,9 +42,23 @@ fn put_in_order(take unplaced: List<Review>) -> Reviews? {
   Reviews.of(placed)
 }
 
+spec fn takes_over_waits(before: Review, after: Review, removed: Review) -> Bool {
+  after == Review { ..before, waits_on: after.waits_on } and every other: Int {
+    after.waits_on.has(other)
+      == ((before.waits_on.has(other) and other != removed.id)
+        or (before.waits_on.has(removed.id) and removed.waits_on.has(other)))
+  }
+}
+
 // Whatever waited on the removed review now waits on what that one did, so the rest keep their
 // sequence. Returns none for a route's only review.
 pub fn without_review(reviews: Reviews, id: Int) -> Reviews? {
+  spec kept = reviews.filter(review => review.id != id)
+  claim if result is some(after) and reviews.first_where(review => review.id == id) is some(gone) {
+    after.size == kept.size
+      and every at in 0..kept.size { takes_over_waits(kept[at], after[at], gone) }
+  }
+
   removed = try reviews.first_where(review => review.id == id)
   var rest = reviews.filter(review => review.id != id)
   for edit review in rest {
