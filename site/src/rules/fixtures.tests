@@ -82,6 +82,21 @@ pub fn depot() -> Project {
   }
 }
 
+// Its only review takes 50 days at the fire desk. It costs $10,050.
+pub fn middling() -> Route {
+  Route {
+    letter: :c,
+    name: "Middling",
+    fees: [Fee { id: 1, name: "Permit", amount: 10_050 }],
+    exposure: 2_000,
+    reviews: [Review { id: 1, name: "Fire", desk: :fire, first_days: 50, round_days: 10 }],
+  }
+}
+
+// Quick, Middling and Steady rank in that order. With only two routes, second place is also last,
+// and a slip that mixes up places and positions gives the right answer.
+pub fn three_way_depot() -> Project { Project { ..depot(), routes: [steady(), quick(), middling()] } }
+
 // Generated ids rarely match, so each bit of `waits` makes the review wait on one of the eight
 // before it.
 pub data Sketch {

@@ -1,5 +1,6 @@
-import ./fixtures { date, depot, steady }
+import ./fixtures { date, depot, steady, three_way_depot }
 import ./route { Route }
+import ./score { Weights }
 import ./tipping { tipping_grid }
 
 fn advise(project: Project) -> Recommendation {
@@ -50,4 +51,57 @@ test "twin routes tie, and never change places" {
     advise(Project { ..depot(), routes: [steady(), Route { ..steady(), letter: :b, name: "" }] })
   expect advice.summary.ends_with("It ties with Route B on points.")
   expect advice.tipping_point == "No single desk changes the winner by round 6."
+}
+
+test "the lead is over second place, and a deadline for groundbreaking is called that" {
+  project = Project {
+    ..three_way_depot(),
+    deadline: date("2027-06-01"),
+    deadline_for: :groundbreaking,
+  }
+
+  // After a round at every desk, Quick takes 70 days, Middling 60 and Steady 75.
+  expect advise(project) == Recommendation {
+    headline: "Quick",
+    summary: "It breaks ground on Mar 31, 2027 and has final approval on Apr 10, 2027, for $20,000"
+      + " in fees and $4,000 of redesign exposure. It meets the deadline with 62 days to spare."
+      + " It leads Middling by 20.0 points.",
+    tipping_point: "Structural round 1 would hand the lead to Middling."
+      + " Adding 1 round at every desk would hand the lead to Middling.",
+    assumptions: "Assumes filing on Mar 1, 2027, and no correction rounds."
+      + " Groundbreaking is due by Jun 1, 2027.",
+  }
+}
+
+test "a lead of less than a point isn't called a tie" {
+  weights = Weights { cost: 1, groundbreaking: 0, approval: 0, risk: 0 }
+  advice = advise(Project { ..three_way_depot(), weights })
+  expect advice.summary.ends_with("It leads Middling by 0.5 points.")
+}
+
+test "it says how many rounds every desk would have to add" {
+  expect advise(depot()).tipping_point
+    == "Structural round 2 would hand the lead to Steady."
+      + " Adding 2 rounds at every desk would hand the lead to Steady."
+}
+
+test "three desks can tie for the nearest tipping point" {
+  project = Project {
+    ..depot(),
+    routes: [steady()],
+    deadline: date("2027-04-30"),
+    rounds: Rounds().setting(:fire, 3),
+  }
+
+  expect advise(project).tipping_point
+    == "Zoning round 1 would leave no route that meets the deadline."
+      + " Structural round 1 or Fire round 4 would also change the winner."
+      + " Adding 1 round at every desk would leave no route that meets the deadline."
+}
+
+test "it counts the rechecks, and lists the rounds of just the desks in use" {
+  rounds = Rounds().setting(:zoning, 2).setting(:fire, 1).setting(:landmarks, 4)
+  advice = advise(Project { ..depot(), routes: [steady()], rounds })
+  expect advice.summary.ends_with("for $11,000 in fees and $1,000 of redesign exposure.")
+  expect advice.assumptions.ends_with("only these correction rounds: Zoning 2, Fire 1.")
 }
