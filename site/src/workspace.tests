@@ -59,3 +59,11 @@ test "saved work that can't be read is reported" {
   tab.reload()
   expect tab.has_text(css("main .alert"), "couldn't be read")
 }
+
+test "undo reaches back 100 changes" {
+  set_time_limit(120s)
+  tab = open_project(depot())
+  for amount in 1..=101 { enter(tab, "Permit, route A", "{amount}") }
+  for _ in 0..100 { tab.click("Undo") }
+  expect tab.value("Permit, route A") == "$1" and tab.is_disabled("Undo")
+}

@@ -10,6 +10,9 @@ pub data Axis { length: Int, ticks: List<Tick> }
 pub data Tick { key day: Int, label: Text }
 
 pub fn Axis.new(project: Project, comparison: Comparison) -> Axis {
+  // No bar runs off the end.
+  claim every outcome in comparison.outcomes { outcome.forecast.figures.approval < result.length }
+
   latest = comparison.outcomes.map(outcome => outcome.forecast.figures.approval).max() else 0
 
   // A distant deadline is left off, so that it doesn't squeeze the routes into a corner.

@@ -95,7 +95,9 @@ pub fn middling() -> Route {
 
 // Quick, Middling and Steady rank in that order. With only two routes, second place is also last,
 // and a slip that mixes up places and positions gives the right answer.
-pub fn three_way_depot() -> Project { Project { ..depot(), routes: [steady(), quick(), middling()] } }
+pub fn three_way_depot() -> Project {
+  Project { ..depot(), routes: [steady(), quick(), middling()] }
+}
 
 // Generated ids rarely match, so each bit of `waits` makes the review wait on one of the eight
 // before it.

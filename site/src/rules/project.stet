@@ -71,5 +71,12 @@ pub fn Project.title(self) -> Text {
 
 // It's none once the project has as many routes as there are letters.
 pub fn Project.unused_letter(self) -> Letter? {
+  claim every route in @routes { result != route.letter }
+  claim if result is none {
+    every letter: Letter {
+      any route in @routes { route.letter == letter }
+    }
+  }
+
   Letter.all.first_where(letter => not @routes.any(route => route.letter == letter))
 }

@@ -68,9 +68,18 @@ pub fn Route.risk(self, rounds: Rounds) -> Int {
   @exposure + @round_exposure(rounds)
 }
 
-pub fn Route.unused_fee_id(self) -> Int { (@fees.map(fee => fee.id).max() else 0) + 1 }
+pub fn Route.unused_fee_id(self) -> Int {
+  claim every fee in @fees { fee.id != result }
 
-pub fn Route.unused_review_id(self) -> Int { (@reviews.map(review => review.id).max() else 0) + 1 }
+  (@fees.map(fee => fee.id).max() else 0) + 1
+}
+
+// A review that took another's id would hold up all that waits on that one.
+pub fn Route.unused_review_id(self) -> Int {
+  claim every review in @reviews { review.id != result }
+
+  (@reviews.map(review => review.id).max() else 0) + 1
+}
 
 pub proof fn more_rounds_never_save_money(route: Route, fewer: Rounds, more: Rounds) {
   require fewer.is_at_most(more)

@@ -24,6 +24,10 @@ pub fn ByMeasure.at(self, measure: Measure) -> T {
 }
 
 pub fn ByMeasure.set(edit self, measure: Measure, value: T) {
+  claim every other: Measure {
+    identical(@at(other), if other == measure { value } else { (old self).at(other) })
+  }
+
   match measure {
     :cost => @cost = value
     :groundbreaking => @groundbreaking = value

@@ -1,4 +1,4 @@
-import test_tabs { BrowserTab, css }
+import test_tabs { BrowserTab, css, open_tab }
 import ../helpers { open_project }
 import ../rules/fixtures { depot }
 
@@ -46,4 +46,12 @@ test "a deleted project can be brought back, and the last one can't be deleted" 
   tab.click("Redo")
   tab.click(css("button", text: "Projects"))
   expect tab.is_disabled("Delete this project…")
+}
+
+test "a project that's added after a deletion isn't mixed up with an older one" {
+  tab = open_tab("/")
+  choose(tab, "Delete this project…")
+  tab.click("Delete")
+  choose(tab, "Duplicate this project")
+  expect tab.value("Project name") == "Tidewater Labs (copy)"
 }

@@ -1,6 +1,7 @@
 import test_tabs { css }
 import ../helpers { open_project }
-import ../rules/fixtures { depot }
+import ../rules/fixtures { depot, middling }
+import ../rules/project { Project }
 
 with test_tabs
 
@@ -23,4 +24,12 @@ test "a bar covers its review's days, with a piece for each round" {
   expect tab.attribute(css("{frame} .correction"), "style") == "flex-grow: 5;"
   expect tab.attribute(css("[aria-label='Frame, route B'] .ground-line"), "style")
     == "left: 44.44%;"
+}
+
+test "reviews can be added, up to thirty in all" {
+  reviews = List.filled_by(29, id => Review { ..middling().reviews[0], id, name: "Check {id}" })
+  tab = open_project(Project { ..depot(), routes: [Route { ..middling(), reviews }] })
+  tab.click("Add a review to Middling")
+  tab.click("Zoning review")
+  expect tab.count(css(".review")) == 30 and tab.is_disabled("Add a review to Middling")
 }
