@@ -1,10 +1,18 @@
-import test_tabs { css, open_tab }
+import random
+import test_tabs { BrowserTab, css, open_tab }
 import ./helpers { open_project }
 import ./rules/city { Desk }
+import ./rules/comparison { compare }
 import ./rules/fixtures { date, depot, steady }
 import ./rules/project { Project }
+import ./rules/recommendation { Recommendation }
 import ./rules/review { Review }
+import ./rules/rounds { RoundCount }
 import ./rules/route { Letter, Route }
+import ./rules/samples { sample_projects }
+import ./rules/score { Measure, Weight }
+import ./rules/tipping { tipping_grid }
+import ./rules/wording { long_date }
 
 with test_tabs
 
@@ -45,4 +53,105 @@ test "the largest project, filed on the last day, still has dates" {
 test "nothing that's clicked or typed at random breaks the page" {
   set_time_limit(120s)
   open_project(depot()).run_random_steps(150)
+}
+
+type Move =
+  | pick(Desk, RoundCount)
+  | weigh(Measure, Weight)
+  | set_deadline(days_after_filing: u8)
+  | remove(Letter)
+
+// Two routes go partway through, so that letters and positions no longer match.
+fn moves_for(seed: u64) -> List<Move> {
+  var rng = random.new(seed), moves = List<Move>()
+  for turn in 0..3 {
+    if turn > 0 { moves.push(:remove(Letter.all[turn - 1])) }
+    moves.push(:pick(Desk.all[rng.below(7)], rng.below(7)))
+    moves.push(:weigh(Measure.all[rng.below(4)], rng.below(11)))
+    moves.push(:set_deadline(u8(50 + rng.below(200))))
+  }
+
+  moves + [Move.set_deadline(0)]
+}
+
+// Makes the move both on the page and in the test's own copy of the project.
+fn make_move(tab: BrowserTab, edit project: Project, move: Move) {
+  match move {
+    :pick(desk, round) => if project.desks().has(desk) {
+      tab.click("{desk.label}, {wording.rounds(round)}")
+      project.rounds = project.rounds.setting(desk, round)
+    }
+    :weigh(measure, weight) => {
+      tab.type("{measure.label} weight", "{weight}")
+      project.weights.set(measure, weight)
+    }
+    :set_deadline(day) => {
+      tab.type("Hard deadline", "{project.date_of(day)}")
+      project.deadline = project.date_of(day)
+    }
+    :remove(letter) => {
+      tab.click("More for route {letter.label}")
+      tab.click("Remove this route")
+      project.routes = project.routes.filter(route => route.letter != letter)
+    }
+  }
+}
+
+fn expect_routes_shown(tab: BrowserTab, project: Project) {
+  comparison = compare(project, project.rounds)
+  for place, position in comparison.ranking() {
+    route = ".route-{project.routes[position].letter.name}"
+    outcome = comparison.outcomes[position]
+    figures = outcome.forecast.figures
+    expect tab.texts(css("{route} .place"))
+      == [if outcome.forecast.is_late() { "Out" } else { "{place + 1}" }]
+    expect tab.texts(css("{route} .score")) == List.filled(2, wording.points(outcome.score.total))
+    expect tab.texts(css("{route} .figures dd")).map(text => text.replace("best ", ""))
+      == Measure.all.map(measure => wording.figure(measure, figures.at(measure)))
+    expect tab.attribute(css(".lane{route} .track"), "aria-label")
+      == "Breaks ground {long_date(project.date_of(figures.groundbreaking))}."
+        + " Final approval {long_date(project.date_of(figures.approval))}."
+  }
+}
+
+fn winning_route(project: Project) -> Route? {
+  project.routes[try compare(project, project.rounds).winner]
+}
+
+fn expect_grid_shown(tab: BrowserTab, project: Project) {
+  var letters = List<Text>()
+  for desk in project.desks() {
+    for round in 0..=6 {
+      winner = winning_route(Project { ..project, rounds: project.rounds.setting(desk, round) })
+      letters.push(winner?.letter.label else "×")
+      expect tab.attribute(
+        css("[aria-label='{desk.label}, {wording.rounds(round)}']"),
+        "aria-description",
+      ) == (winner.map(route => "{route.name} wins") else "No route meets the deadline")
+    }
+  }
+
+  expect tab.texts(css(".rounds label.cell")) == letters
+}
+
+fn expect_advice_copied(tab: BrowserTab, project: Project) {
+  advice = Recommendation(project, compare(project, project.rounds), tipping_grid(project))
+  tab.click("Copy recommendation")
+  expect tab.copied() == advice.message(project)
+  expect tab.texts(css(".verdict .letter")).join("")
+    == (winning_route(project)?.letter.label else "")
+}
+
+// No claim says what a view draws, or that it gives the rules the open project. This does.
+test "after each move, the page shows what the proved rules work out" {
+  set_time_limit(120s)
+  sample = each(0..4)
+  var project = copy sample_projects(date("2027-11-15"))[sample]
+  tab = open_project(project)
+  for move in moves_for(u64(sample)) {
+    make_move(tab, edit project, move)
+    expect_routes_shown(tab, project)
+    expect_grid_shown(tab, project)
+    expect_advice_copied(tab, project)
+  }
 }

@@ -1,6 +1,6 @@
 import test_tabs { css }
 import ../helpers { open_project }
-import ../rules/fixtures { date, depot }
+import ../rules/fixtures { date, depot, three_way_depot }
 import ../rules/project { Project }
 
 with test_tabs
@@ -37,4 +37,8 @@ test "the calendar stretches to a near deadline, but not to a distant one" {
   expect tab.count(css(".lane .deadline-line")) == 2
   tab.type("Hard deadline", "2028-06-15")
   expect tab.count(css(".lane .deadline-line")) == 0
+}
+
+test "three lanes each have their own place" {
+  expect open_project(three_way_depot()).texts(css(".lane .place")) == ["3", "1", "2"]
 }

@@ -54,3 +54,13 @@ test "the arrow keys step through a desk's rounds" {
   tab.press("right")
   expect tab.is_visible("Steady wins") and tab.is_focused("Structural, 2 rounds")
 }
+
+test "the rounds that a lead survives are counted from the picked cell" {
+  tab = open_project(depot())
+  tab.click("Zoning, 2 rounds")
+  tab.click("Structural, 2 rounds")
+  tab.click("Fire, 6 rounds")
+
+  // Quick leads by 100 days to 110, and another structural round would add 20.
+  expect tab.texts(css(".survival")) == ["4+ more", "no more", "–"]
+}

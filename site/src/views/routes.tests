@@ -1,6 +1,6 @@
 import test_tabs { css }
 import ../helpers { enter, open_project }
-import ../rules/fixtures { date, depot }
+import ../rules/fixtures { date, depot, three_way_depot }
 import ../rules/project { Project }
 
 with test_tabs
@@ -31,4 +31,14 @@ test "a route goes by its letter if its name is cleared" {
 test "no figure of a late route is called the best" {
   tab = open_project(Project { ..depot(), deadline: date("2027-03-02") })
   expect tab.texts(css(".route-b .figures dd")) == ["$20,000", "30 days", "40 days", "$4,000"]
+}
+
+test "a route that's approved on the day of the deadline still ranks" {
+  tab = open_project(Project { ..three_way_depot(), deadline: date("2027-04-30") })
+  expect tab.texts(css(".standing")) == ["Ranks 3 of 3", "Wins", "Ranks 2 of 3"]
+}
+
+test "a lead that lasts one round is written as that round" {
+  tab = open_project(three_way_depot())
+  expect tab.texts(css(".route-b .leads li")) == ["Zoning 0–1", "Structural 0", "Fire 0–6"]
 }

@@ -33,3 +33,14 @@ test "a late route's score says that it can't win" {
   tab.click(css(".lane.route-a .score"))
   expect tab.is_visible("It misses the deadline, so it can't win whatever it scores.")
 }
+
+test "each milestone has its own sum, and corrections have their own line of the risk" {
+  tab = open_project(depot())
+  tab.click("Structural, 1 round")
+  tab.click(css(".route.route-b .score"))
+  expect tab.texts(css(".sums dd"))[1..] == [
+    "Zoning 20 days + Footings 20 days = 40 days",
+    "Zoning 20 days + Footings 20 days + Frame 20 days = 60 days",
+    "Exposure at filing $4,000 + Added by corrections $1,000 = $5,000",
+  ]
+}
