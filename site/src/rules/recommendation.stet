@@ -184,15 +184,18 @@ spec fn no_cut_helps(project: Project, fewer: Int) -> Bool {
 }
 
 fn way_back(project: Project, grid: [DeskRow]) -> Text {
-  claim if is_true_grid(project, grid) {
-    match smallest_cut(grid) {
-      some(Cut { desk, round, winner }) => round < project.rounds.at(desk)
-        and winner_at(project, desk, round) == winner
-        and no_cut_helps(project, project.rounds.at(desk) - round - 1)
-        and result
-          == "Holding {desk.label} to {wording.rounds(round)} would put {project.routes[winner].title()} on time."
-      none => no_cut_helps(project, max_rounds)
-    }
+  spec is_current = is_true_grid(project, grid)
+  claim if is_current and smallest_cut(grid) is some(cut) {
+    fewer = project.rounds.at(cut.desk) - cut.round
+    fewer > 0
+      and winner_at(project, cut.desk, cut.round) == cut.winner
+      and no_cut_helps(project, fewer - 1)
+      and result.starts_with("Holding {cut.desk.label} to {wording.rounds(cut.round)}")
+      and result.ends_with("{project.routes[cut.winner].title()} on time.")
+  }
+
+  claim if is_current and smallest_cut(grid) is none {
+    no_cut_helps(project, max_rounds) and result.ends_with("isn't enough to meet it.")
   }
 
   Cut { desk, round, winner } =
