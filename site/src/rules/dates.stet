@@ -10,27 +10,32 @@ pub proof fn later_days_are_later_dates(project: Project, day: Int, other: Int) 
   claim (project.date_of(day) <= project.date_of(other)) == (day <= other)
 }
 
+spec fn is_no_later(project: Project, day: Int, other: Int) -> Bool {
+  0 <= day <= longest_route
+    and 0 <= other <= longest_route
+    and project.date_of(day) <= project.date_of(other)
+}
+
 // These are the dates on a route's timeline, on each of its reviews, and in the recommendation.
+// `compare` claims that each route's schedule and figures are the ones here.
 pub proof fn no_date_that_she_reads_comes_forward(
   project: Project,
+  route: Route,
   fewer: Rounds,
   more: Rounds,
-  position: Size,
 ) {
-  require fewer.is_at_most(more) and position < project.routes.size
+  require fewer.is_at_most(more)
 
-  spec early = compare(project, fewer).outcomes[position].forecast
-  spec late = compare(project, more).outcomes[position].forecast
-  claim project.date_of(early.figures.groundbreaking)
-    <= project.date_of(late.figures.groundbreaking)
-  claim project.date_of(early.figures.approval) <= project.date_of(late.figures.approval)
-  claim every at in 0..project.routes[position].reviews.size {
-    (before, after) = (early.schedule.spans[at], late.schedule.spans[at])
-    project.date_of(before.start) <= project.date_of(after.start)
-      and project.date_of(before.end) <= project.date_of(after.end)
+  spec early = Schedule(route.reviews, fewer)
+  spec late = Schedule(route.reviews, more)
+  claim is_no_later(project, early.groundbreaking, late.groundbreaking)
+  claim is_no_later(project, early.approval, late.approval)
+  claim every at in 0..route.reviews.size {
+    is_no_later(project, early.spans[at].start, late.spans[at].start)
+      and is_no_later(project, early.spans[at].end, late.spans[at].end)
   }
 
-  more_rounds_never_bring_a_date_forward(project.routes[position].reviews, fewer, more)
+  more_rounds_never_bring_a_date_forward(route.reviews, fewer, more)
 }
 
 pub proof fn the_winners_date_is_never_past_the_deadline(project: Project, rounds: Rounds) {
