@@ -131,19 +131,7 @@ fn chain_to(
 
   var chain = List<Size>(), end = day
   for at, review in reverse reviews {
-    invariant is_linked_up(reviews, spans, chain)
     invariant end + days_along(spans, chain) == day
-    invariant if runs_forward {
-      none_run_together(spans, chain) and every link in chain { end <= spans[link].start }
-    }
-
-    invariant if chain.is_empty() {
-      every other in at..reviews.size {
-        not (is_needed(reviews[other]) and spans[other].end == day)
-      }
-    }
-
-    invariant if chain.last() is some(last) { is_needed(reviews[last]) and spans[last].end == day }
     invariant if chain.first() is some(first) {
       end == spans[first].start and every other in at..first {
         not (must_follow(reviews[first], reviews[other]) and spans[other].end == end)

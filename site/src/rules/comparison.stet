@@ -232,12 +232,6 @@ proof fn what_ranks_ahead_of_all_is_first(comparison: Comparison, leader: Size) 
   }
 
   claim comparison.ranking()[0] == leader
-
-  spec ranking = comparison.ranking()
-  prove ranking.has(leader)
-  if ranking.find(leader) is some(place) and place > 0 {
-    prove comparison.ranks_ahead(ranking[0], ranking[place])
-  }
 }
 
 // Whatever the weights and the rounding, she's never told to pass over a route that's on time, is

@@ -64,6 +64,8 @@ pub fn Schedule.new(reviews: Reviews, rounds: Rounds) -> Schedule {
   var spans = List<Span>()
   for next, review in reviews {
     invariant spans.size == next
+
+    // Each review so far is timed, and has added at most one longest review to the calendar.
     invariant every at in 0..next { is_timed(reviews, rounds, spans, at) }
     invariant every span in spans { span.end <= next * (longest_route / max_reviews) }
 

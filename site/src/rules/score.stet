@@ -167,7 +167,7 @@ pub proof fn worse_figures_never_score_higher(
     offer.groundbreaking, better.groundbreaking, worse.groundbreaking, best.groundbreaking,
   )
   points_never_rise(offer.approval, better.approval, worse.approval, best.approval)
-  points_never_rise(offer.risk, better.risk, worse.risk, best.risk)
+  points_never_rise(offer.risk, better.risk, worse.risk, best.risk)  // That's all four parts.
 }
 
 proof fn points_never_rise(on_offer: Points, better: Figure, worse: Figure, best: Figure) {

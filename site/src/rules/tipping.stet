@@ -162,10 +162,8 @@ pub proof fn no_nearest_tip_is_left_out(
 
   if grid.first_where(row => row.desk == desk) is some(row) {
     prove row.tips_at == round
-    the_nearest_tips_are_the_projects(project, grid)
     prove tips.size > 0
     prove row.rounds_survived() == tips[0].rounds_survived()
-    prove tips.has(row)
   }
 }
 
@@ -283,7 +281,6 @@ fn DeskRow.stretches(self, position: Size) -> List<Stretch> {
   var stretches = List<Stretch>(), first = 0
   for round, winner in @winners {
     invariant 0 <= first <= round
-    invariant every stretch in stretches { is_whole_run(self, position, stretch) }
     invariant every cell in first..round { @winners[cell] == position }
     invariant first == 0 or @winners[first - 1] != position
     invariant every cell in 0..round {
