@@ -6,6 +6,7 @@ Alder, its fees and review times, and the four sample projects are invented.
 
     stet run --watch    # serves the page, and prints its address
     stet test           # needs Node 22.15 or later, and Chromium
+    stet prove          # proves the rules below
     stet release        # writes the site to site/dist
 
 It's written in Stet, whose pages are experimental, and has been tried only in Chromium. It has no
@@ -24,31 +25,64 @@ server, and keeps your projects in the browser.
 
 ## The rules that it keeps
 
-These are proved, for the calculations in site/src/rules. The proofs don't say that a calculation
-never panics.
+### Proved
 
-- **Reviews that run together never have their days added.** A review takes its own days, and starts
-  at filing or on the day that the last review it waits on ends. A milestone is the day that the
-  last review it needs ends. Counting one review's days, and choosing which reviews groundbreaking
-  needs, are only tested.
+These hold for every project, in the calculations in site/src/rules.
+
+- **Reviews that run together never have their days added.** A review takes its first days, plus its
+  days for each of its desk's rounds. It starts at filing, or on the day that the last review it
+  waits on ends. Final approval is the day that the last review ends, and groundbreaking the day
+  that the last one marked for it does. If none is marked, they all count.
 - **Another correction round never brings a date forward:** no review's start or end, and neither
-  milestone. That's for each route. A new winner may well have earlier dates than the old one.
+  milestone, in days or on the calendar. Nor does it lower cost or risk, or put a late route on
+  time. That's for each route. A new winner may well have earlier dates than the old one.
 - **A route that misses the deadline can't win, under any weights.** There's a winner unless all
-  are late, and no route that's on time outscores it.
-- **A score is the sum of its four parts,** in the same tenths that the page shows. The weights
-  share out exactly 100 points. How many of its share a figure earns is only tested, beyond that
-  the best figures earn it all, and worse figures never score higher.
-- **The winner is never plainly worse than another route that's on time,** that is, worse on one
-  measure and better on none.
-- **Each desk's row of the grid names the first round to come that changes the winner,** and each of
-  its cells has the winner for that many rounds.
+  are late, and its date is never past the deadline. Days to spare run from the one date to the
+  other.
+- **Each score is the right one.** Cost, risk, the best figures and the points earned are exactly
+  as "Where the brief was silent" gives them. The weights share out exactly 100 points, and each
+  share is less than a tenth of a point from the exact one.
+- **Every score opens into parts that add up to it,** in the same tenths that the page shows, and
+  each sum under it comes to its figure. In a sum of days, each review waits on the one before it,
+  and no two run together.
+- **The ranking has every route once,** by score and then the tie-breaks, with late routes last and
+  the winner first. The winner is never plainly worse than another route that's on time, that is,
+  worse on one measure and better on none.
+- **The grid has one row for each desk in use, and no others.** Each cell has the winner for that
+  many rounds, and the picked cell has the headline's winner. A row names the first round to come
+  that changes the winner, and how many the lead survives. "Leads on rounds" has just the cells that
+  a route wins, in whole runs.
+- **The tipping point that you copy is the nearest one.** It names every desk that ties for nearest,
+  and for the first it says who would win instead, or that no route would be on time. When the lead
+  changes hands, it says so if the leader would be late. If no single desk changes the winner, it
+  says that. If every route is late, it names the smallest cut at one desk that would put one on
+  time, or says that none would.
+- **When every desk slips together,** the search finds the fewest rounds that change the winner.
+  Putting that into its sentence is only tested.
+- **Changing what a review waits on loses no review,** and removing one passes on just its waits.
+  That a fair change is accepted is only tested.
 
-That reviews never wait on each other in a circle is checked whenever they're changed or loaded.
+### Where the proofs stop
 
-The rest is only tested: adding up cost and exposure, finding the best figures, the order below
-first place, turning days into dates, the sums shown under a score, the recommendation's words,
-editing, saving, undo, and all that's drawn. The page tests read the figures, the grid and the bars
-back from a small project that was worked out by hand, in site/src/rules/fixtures.tests.
+- They're about calculations that finish, and don't say that one never panics.
+- They don't cover what's drawn, or that the page gives the calculations the open project, with its
+  own comparison and grid.
+- They don't cover how a name, a date, dollars or points are written out, as in "Apr 10, 2027".
+
+### Checked as it runs
+
+Reviews never wait on each other in a circle, and days, dollars, rounds, weights and dates are
+within their limits. That's checked whenever they're changed or loaded.
+
+### Only tested
+
+- The recommendation's other sentences: its summary, its lead over second place, the route that
+  comes closest, and its assumptions.
+- How cost and risk are split among the lines of their sums.
+- The city's four routes, the samples, the limit of six routes, editing, saving and undo.
+- All that's drawn. The page tests read the figures, the grid and the bars back from small projects
+  that were worked out by hand, in site/src/rules/fixtures.tests. One more edits each sample, and
+  after every move compares the page and the copied text with the proved calculations.
 
 ## Where the brief was silent
 
@@ -62,7 +96,8 @@ back from a small project that was worked out by hand, in site/src/rules/fixture
 - Weights that are all zero count equally. A tie goes to the earlier approval, then the earlier
   groundbreaking, the lower cost, the lower risk, and last the column further left.
 - The grid changes one desk at a time, up to round 6. The recommendation also tries every desk
-  slipping together. Other combinations aren't searched, so pick them in the grid.
+  slipping together, until one of them reaches round 6. Other combinations aren't searched, so pick
+  them in the grid.
 - Removing a review passes its waits on to those that waited on it.
 - A project has 1 to 6 routes, and a route has 1 to 30 reviews.
 
@@ -70,6 +105,7 @@ back from a small project that was worked out by hand, in site/src/rules/fixture
 
 site/src/rules has the calculations, with no vars or views. workspace.stet and route_edits.stet have
 the state and its changes, and site/src/views has the views, each with its styles beside it.
+A `spec fn` is a claim's own statement of a rule, so don't merge one with the code that it checks.
 
 The page uses Stet's look, data_table, undo, icons, dialog, toasts, tabs, menus, tooltips, shortcuts
 and MultiSelect. It leaves these parts:
