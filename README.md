@@ -93,6 +93,7 @@ within their limits. That's checked whenever they're changed or loaded.
 - A part of a score is its points on offer × the best figure ÷ the route's figure, rounded down.
   Only routes that are on time set the best figure, unless none is. So scores are relative: they
   move when a rival changes or drops out, and against a best figure of zero, any other earns nothing.
+  A figure that matches the best, or a late route's that beats it, earns just what's on offer.
 - Weights that are all zero count equally. A tie goes to the earlier approval, then the earlier
   groundbreaking, the lower cost, the lower risk, and last the column further left.
 - The grid changes one desk at a time, up to round 6. The recommendation also tries every desk
