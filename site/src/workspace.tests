@@ -53,6 +53,13 @@ test "two tabs keep each other's changes, and neither can undo over them" {
   expect first.value("Permit, route B") == "$2" and second.value("Permit, route A") == "$1"
 }
 
+// A test can't kill the browser, so this looks in the one area that outlasts that.
+test "a change is saved where a crash of the browser can't take it" {
+  tab = open_tab("/")
+  enter(tab, "Project name", "Rope Works")
+  expect (tab.stored(:unsent, "workspace") else "").contains("Rope Works")
+}
+
 test "saved work that can't be read is reported" {
   tab = open_tab("/")
   tab.store(:local, "workspace", `{"projects": []}`)
