@@ -24,7 +24,7 @@ view Page() {
       <main key={workspace.project.id}>
         if workspace.is_unreadable {
           <p class="alert warning">
-            "Your saved projects couldn't be read, so these are the samples."
+            "Your saved projects couldn't be read, so these are the samples or an older copy."
           </p>
         }
         <ProjectHeader/>

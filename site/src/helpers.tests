@@ -6,7 +6,7 @@ import ./workspace { Workspace }
 // Opens the page with just this project saved.
 pub fn open_project(project: Project) -> BrowserTab {
   tab = open_tab("/")
-  tab.store(:local, "workspace", json.encode(Workspace { projects: [project] }))
+  tab.store(:unsent, "workspace", json.encode(Workspace { projects: [project] }))
   tab
 }
 

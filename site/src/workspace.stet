@@ -21,13 +21,24 @@ var first_visit = Workspace { projects: sample_projects(today()) }
 var history = undo.History<Workspace>.new(max_steps: 100)
 var sliding: Measure? = none
 
-// Undo puts back the whole workspace, so it mustn't reach back past another tab's change.
-live saved = storage.slot("workspace", @first_visit, on.outside_change: @history.clear())
+// What earlier versions of the page saved. It's only read, and stands in until the first change.
+live saved_earlier = storage.slot("workspace", @first_visit)
+
+// `:unsent` is the area that outlasts a crash of the browser. Undo puts back the whole workspace,
+// so it mustn't reach back past another tab's change.
+live saved = storage.slot(
+  "workspace",
+  @saved_earlier.value,
+  area: :unsent,
+  on.outside_change: @history.clear(),
+)
 
 // Each browser tab has its own open project, so that two can be set side by side.
 live open_id = storage.slot("open-project", 1, area: :session)
 
-pub live is_unreadable = @saved.is_unreadable
+pub live is_unreadable =
+  @saved.is_unreadable or (@saved.found is none and @saved_earlier.is_unreadable)
+
 pub live can_undo = @history.can_undo()
 pub live can_redo = @history.can_redo()
 

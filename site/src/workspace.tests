@@ -1,4 +1,5 @@
-import test_tabs { css, open_tab }
+import json
+import test_tabs { TabStorageArea, css, open_blank_tab, open_tab }
 import ./helpers { enter, open_project }
 import ./rules/fixtures { depot }
 
@@ -60,11 +61,24 @@ test "a change is saved where a crash of the browser can't take it" {
   expect (tab.stored(:unsent, "workspace") else "").contains("Rope Works")
 }
 
-test "saved work that can't be read is reported" {
+test "projects that an earlier version saved are carried over" {
+  tab = open_blank_tab()
+  tab.store(:local, "workspace", json.encode(Workspace { projects: [depot()] }))
+  tab.visit("/")
+  tab.click("Fire, 1 round")
+  tab.reload()
+  expect tab.texts(css("[role=tab]")) == ["Depot"] and tab.is_checked("Fire, 1 round")
+}
+
+test "saved work that can't be read is reported, and isn't destroyed by the next change" {
+  (area, kept_as) =
+    each((TabStorageArea.local, "workspace"), (TabStorageArea.unsent, "workspace.unread"))
   tab = open_tab("/")
-  tab.store(:local, "workspace", `{"projects": []}`)
+  tab.store(area, "workspace", `{"projects": []}`)
   tab.reload()
   expect tab.has_text(css("main .alert"), "couldn't be read")
+  tab.click("Fire, 2 rounds")
+  expect tab.count(css("main .alert")) == 0 and tab.stored(area, kept_as) == `{"projects": []}`
 }
 
 test "undo reaches back 100 changes" {
