@@ -55,3 +55,16 @@ test "a project that's added after a deletion isn't mixed up with an older one" 
   choose(tab, "Duplicate this project")
   expect tab.value("Project name") == "Tidewater Labs (copy)"
 }
+
+test "a late yes doesn't delete a project that another tab has made since" {
+  (first, second) = (open_tab("/"), open_tab("/"))
+  for tab in [first, second] {
+    tab.click("Ferry Street Market")
+    choose(tab, "Delete this project…")
+  }
+
+  second.click("Delete")
+  choose(second, "Duplicate this project")
+  first.click("Delete")
+  expect second.texts(css("[role=tab]")).last() == "Cannery Row Apartments (copy)"
+}
