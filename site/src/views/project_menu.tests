@@ -1,6 +1,8 @@
+import json
 import test_tabs { BrowserTab, css, open_tab }
 import ../helpers { open_project }
 import ../rules/fixtures { depot }
+import ../workspace { Workspace }
 
 with test_tabs
 
@@ -67,4 +69,34 @@ test "a late yes doesn't delete a project that another tab has made since" {
   choose(second, "Duplicate this project")
   first.click("Delete")
   expect second.texts(css("[role=tab]")).last() == "Cannery Row Apartments (copy)"
+}
+
+type Step = duplicate | delete | undo
+
+fn saved_ids(tab: BrowserTab) -> List<Int> {
+  text = tab.stored(:unsent, "workspace") else panic("the test saved a project")
+  json.decode<Workspace>(text).projects.map(project => project.id)
+}
+
+// Another tab may still hold the old id, as its open project or in a question that it's asking.
+test "a new project never has an id that an earlier one had" {
+  steps = [Step.duplicate, each(Step.all), each(Step.all), :duplicate]
+  tab = open_project(depot())
+  choose(tab, "Duplicate this project")
+  var used = saved_ids(tab)
+  for step in steps {
+    match step {
+      :duplicate => {
+        choose(tab, "Duplicate this project")
+        fresh = saved_ids(tab).filter(id => not used.has(id))
+        expect fresh.size == 1
+        used.extend(fresh)
+      }
+      :delete => {
+        choose(tab, "Delete this project…")
+        tab.click("Delete")
+      }
+      :undo => tab.click("Undo")
+    }
+  }
 }
