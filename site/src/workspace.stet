@@ -70,9 +70,10 @@ pub fn change(make_change: pure fn(edit Project), is_new_step: Bool = true) {
   }, is_new_step: is_new_step)
 }
 
-// Gives the project an id of its own, and opens it.
+// Gives the project an id of its own, and opens it. The id is random, since another tab may still
+// hold that of a project that has gone.
 pub fn add_project(added: Project) {
-  id = (@projects.map(one => one.id).max() else 0) + 1
+  id = Random.below(1 << 52)
   change_all(all => all.projects.push(Project { ..added, id }))
   open(id)
 }
