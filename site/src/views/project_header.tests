@@ -1,4 +1,4 @@
-import test_tabs { css }
+import test_tabs { BrowserTab, css }
 import ../helpers { open_project }
 import ../rules/fixtures { date, depot }
 import ../rules/project { Project }
@@ -38,4 +38,17 @@ test "a deadline that's left half erased still holds" {
   tab.focus("Project name")
   expect tab.value("Hard deadline") == "2027-04-15"
   expect tab.texts(css(".lane .place")) == ["Out", "1"]
+}
+
+fn type_digits(tab: BrowserTab, field: Str, digits: Str) {
+  tab.focus(field)
+  for digit in digits.chars { tab.press("{digit}") }
+}
+
+test "typing April 31 doesn't move the deadline to April 3" {
+  tab = open_project(Project { ..depot(), deadline: date("2027-04-15") })
+  type_digits(tab, "Hard deadline", "0431")
+  tab.focus("Project name")
+  expect tab.value("Hard deadline") == "2027-04-15"
+  expect tab.texts(css(".headline")) == ["Quick wins"]
 }
