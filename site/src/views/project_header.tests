@@ -1,4 +1,5 @@
 import test_tabs { BrowserTab, css }
+import time { Date }
 import ../helpers { open_project }
 import ../rules/fixtures { date, depot }
 import ../rules/project { Project }
@@ -51,4 +52,22 @@ test "typing April 31 doesn't move the deadline to April 3" {
   tab.focus("Project name")
   expect tab.value("Hard deadline") == "2027-04-15"
   expect tab.texts(css(".headline")) == ["Quick wins"]
+}
+
+test "a typed date is saved whole, as one change, or else turned down" {
+  set_time_limit(120s)
+  (field, before) = each(("File on", "2027-03-01"), ("Hard deadline", "2027-04-15"))
+  tab = open_project(Project { ..depot(), deadline: date("2027-04-15") })
+  for year in ["1999", "2028", "2029"] {
+    for (month, day) in [("02", "29"), ("11", "31"), ("12", "25")] {
+      type_digits(tab, field, "{month}{day}{year}")
+      tab.focus("Project name")
+      if Date.parse("{year}-{month}-{day}") is some(typed) and typed.year >= 2000 {
+        expect tab.value(field) == "{typed}"
+        tab.click("Undo")
+      }
+
+      expect tab.value(field) == before and tab.is_disabled("Undo")
+    }
+  }
 }
