@@ -19,3 +19,6 @@ label input, select { width: auto; background-color: var(--sheet) }
   .deadline { align-items: end }
   label { flex-direction: column; align-items: start; gap: 2px }
 }
+
+/* A first deadline that isn't a real date stays in its field, but isn't in force. */
+input:invalid:not(:focus) { border-color: var(--late); color: var(--late) }

@@ -1,6 +1,7 @@
 // The project's name, its filing date and its hard deadline.
 import icons { Icon }
 import time { Date }
+import widgets/toasts
 import ../rules/project { Milestone, PlanDate }
 import ../workspace
 
@@ -54,15 +55,34 @@ pub view ProjectHeader() {
   </header>
 }
 
-// A date passes through years such as 0002 as it's typed. So the field keeps its own draft, reports
-// only a usable date, and goes back to the saved one if it's left with anything else.
+// A date passes through others as it's typed: the 31st is first the 3rd. So digits count only once
+// all eight are in, or she presses Enter or leaves. The calendar and the arrow keys count at once.
 view DateField(label: Str, date: Date?, on.pick: PlanDate) {
   var draft = date
+  var digits_typed = 0
 
   task follow {
     restart on date
 
     @draft = date
+  }
+
+  fn pick_draft() -> Bool {
+    typed = @draft else return false
+    on.pick(PlanDate.of(typed) else return false)
+    true
+  }
+
+  fn finish() {
+    @digits_typed = 0
+    if @draft == date or pick_draft() { return }
+    toasts.show("Enter a real date, from 2000 to 2199.", kind: :error)
+    @draft = date
+  }
+
+  fn press(key: Str) {
+    @digits_typed = if key.to_int() is none { 0 } else { @digits_typed + 1 }
+    if key == "Enter" { finish() }
   }
 
   <label>
@@ -72,10 +92,10 @@ view DateField(label: Str, date: Date?, on.pick: PlanDate) {
       min="2000-01-01"
       max="2199-12-31"
       value={edit @draft}
-      on.change={
-        if @draft is some(typed) and PlanDate.of(typed) is some(usable) { on.pick(usable) }
-      }
-      on.blur={@draft = date}
+      on.keydown={press(event.key)}
+      on.pointerdown={@digits_typed = 0}
+      on.change={if @digits_typed is 0 | 8 { _ = pick_draft() }}
+      on.blur={finish()}
     />
   </label>
 }

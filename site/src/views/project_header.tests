@@ -71,3 +71,27 @@ test "a typed date is saved whole, as one change, or else turned down" {
     }
   }
 }
+
+test "digits count at the eighth or at Enter, and an arrow key counts at once" {
+  tab = open_project(depot())
+  type_digits(tab, "Hard deadline", "04152027")
+  expect tab.texts(css(".lane .margin")) == ["15 days late", "5 days to spare"]
+  for key in ["left", "up"] { tab.press(key) }
+  expect tab.texts(css(".lane .margin")) == ["14 days late", "6 days to spare"]
+  for key in ["2", "0", "enter"] { tab.press(key) }
+  expect tab.texts(css(".lane .margin")) == ["10 days late", "10 days to spare"]
+}
+
+test "she's told when a date goes back to the saved one" {
+  tab = open_project(depot())
+  type_digits(tab, "File on", each("0431", "041527", "04151999"))
+  tab.focus("Project name")
+  expect tab.is_visible("Enter a real date, from 2000 to 2199.")
+}
+
+test "the browser objects to a first deadline that isn't a real date" {
+  tab = open_project(depot())
+  type_digits(tab, "Hard deadline", each("04312027", "041527"))
+  tab.focus("Project name")
+  expect tab.has_text(css("body"), "Hard deadline: ")
+}
