@@ -24,6 +24,13 @@ test "the open project is remembered, and is each tab's own" {
   expect open_tab("/").texts(css("[aria-selected=true]")) == ["Cannery Row Apartments"]
 }
 
+test "a reload doesn't silently drop the fee that she has just typed" {
+  tab = open_project(depot())
+  tab.type("Permit, route B", "777")
+  tab.reload()
+  expect tab.browser_messages() == ["Leave site?"]
+}
+
 test "the page and a score's parts fit a phone" {
   tab = open_tab("/")
   tab.resize(360, 800)
