@@ -4,6 +4,7 @@ import widgets/shortcuts
 import widgets/tabs
 import widgets/toasts
 import widgets/tooltips
+import ./views/entries { guard_entry }
 import ./views/guide { GuideButton }
 import ./views/history_buttons { HistoryButtons, commands, run }
 import ./views/project_header { ProjectHeader }
@@ -18,7 +19,22 @@ import ./workspace
 view Page() {
   var listener = shortcuts.Listener()
 
-  <div on.keydown={if @listener.press(event, commands) is some(command) { run(command) }}>
+  // A field saves when it's left, or at Enter. This hears them all, so that none has to opt in.
+  var is_typing = false
+
+  task guard {
+    run while @is_typing
+
+    await guard_entry()
+  }
+
+  <div
+    on.keydown={if @listener.press(event, commands) is some(command) { run(command) }}
+    on.input={@is_typing = true}
+    on.change={@is_typing = false}
+    on.focusout={@is_typing = false}
+    on.focusin={@is_typing = false}
+  >
     <TopBar/>
     <tabs.Panel id="projects">
       <main key={workspace.project.id}>

@@ -40,11 +40,12 @@ test "whatever she types, the browser asks before leaving just while it's unsave
     ("Exposure at filing, route A", "$5"),
   )
   tab = open_project(depot())
-  tab.click("Fire, route A")
+  review = css(".route-a .review:last-child > button")
+  tab.click(review)
   tab.type(field, text)
   if each(none, some("enter"), some("tab")) is some(key) { tab.press(key) }
   tab.reload()
-  tab.click("Fire, route A")
+  tab.click(review)
   expect tab.browser_messages().is_empty() == (tab.value(field) == text)
 }
 

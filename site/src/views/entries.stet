@@ -1,6 +1,12 @@
 // Fields for dollars and days. An entry that can't be used is turned down, with the reason.
+import router
 import widgets/toasts
 import ../rules/city { Days, Dollars }
+
+// Await this in a task that runs while something is typed and not yet saved.
+pub fn guard_entry() {
+  await router.ask_before_leaving("Leave without saving what you typed?")
+}
 
 fn read_whole(text: Str) -> Int? { text.replace(",", "").trim().to_int() }
 

@@ -4,6 +4,7 @@ import time { Date }
 import widgets/toasts
 import ../rules/project { Milestone, PlanDate }
 import ../workspace
+import ./entries { guard_entry }
 
 pub view ProjectHeader() {
   live project = workspace.project
@@ -65,6 +66,12 @@ view DateField(label: Str, date: Date?, on.pick: PlanDate) {
     restart on date
 
     @draft = date
+  }
+
+  task guard {
+    run while @draft != date
+
+    await guard_entry()
   }
 
   fn pick_draft() -> Bool {

@@ -25,6 +25,15 @@ test "a new project is drafted from its size, once that's usable" {
   expect tab.is_checked("Landmarks, 0 rounds")
 }
 
+test "a new project that she has canceled leaves nothing to ask about" {
+  tab = open_project(depot())
+  choose(tab, "New project…")
+  tab.type("Name", "Mill")
+  tab.press("escape")
+  tab.reload()
+  expect tab.browser_messages().is_empty()
+}
+
 test "a copy of a project is edited apart from the original" {
   tab = open_project(depot())
   choose(tab, "Duplicate this project")
