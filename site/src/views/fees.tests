@@ -38,3 +38,10 @@ test "the subtotals follow the rounds, and risk follows the exposure" {
   expect tab.texts(css(".subtotal")) == ["$1,000", "$1,500", "$0", "$0", "$0", "$2,000"]
   expect tab.texts(css(".route-b .figures dd"))[3] == "$2,700"
 }
+
+test "a comma before the cents doesn't multiply a fee by 100" {
+  tab = open_project(depot())
+  enter(tab, "Permit, route B", "1,500,00")
+  expect tab.is_visible("Enter whole dollars, from 0 to 999,999,999.")
+  expect tab.value("Permit, route B") == "$20,000"
+}
