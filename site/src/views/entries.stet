@@ -8,9 +8,16 @@ pub fn guard_entry() {
   await router.ask_before_leaving("Leave without saving what you typed?")
 }
 
-fn read_whole(text: Str) -> Int? { text.replace(",", "").trim().to_int() }
+// A comma that isn't between thousands may have been meant as a decimal point.
+fn read_whole(text: Str) -> Int? {
+  number = try text.replace(",", "").trim().to_int()
+  if text.has(',') and text.trim() != number.with_commas() { return none }
+  number
+}
 
-fn read_dollars(text: Str) -> Dollars? { Dollars.of(try read_whole(text.replace("$", ""))) }
+fn read_dollars(text: Str) -> Dollars? {
+  Dollars.of(try read_whole(text.trim().strip_prefix("$") else text))
+}
 
 fn read_days(text: Str) -> Days? { Days.of(try read_whole(text)) }
 
