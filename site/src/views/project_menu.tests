@@ -1,5 +1,5 @@
 import json
-import test_tabs { BrowserTab, css, open_tab }
+import test_tabs { BrowserTab, css, open_tab, wait }
 import ../helpers { open_project }
 import ../rules/fixtures { depot }
 import ../workspace { Workspace }
@@ -108,4 +108,12 @@ test "a new project never has an id that an earlier one had" {
       :undo => tab.click("Undo")
     }
   }
+}
+
+test "a fresh sample is filed today, in a tab that has been open for days" {
+  tab = open_project(depot())
+  wait(72h)
+  choose(tab, "Add a fresh sample")
+  tab.click("Tidewater Labs")
+  expect tab.value("File on") == "2027-03-04"
 }
