@@ -1,5 +1,5 @@
 import json
-import test_tabs { BrowserTab, css, open_tab, wait }
+import test_tabs { BrowserTab, css, open_blank_tab, open_tab, role, wait }
 import ../helpers { open_project }
 import ../rules/fixtures { depot }
 import ../workspace { Workspace }
@@ -116,4 +116,23 @@ test "a fresh sample is filed today, in a tab that has been open for days" {
   choose(tab, "Add a fresh sample")
   tab.click("Tidewater Labs")
   expect tab.value("File on") == "2027-03-04"
+}
+
+// The wait ends on March 2, at 21:00 UTC.
+test "however a project is started, it's filed on her own today" {
+  (zone, today) = each(("Asia/Tokyo", "2027-03-03"), ("America/Los_Angeles", "2027-03-02"))
+  tab = open_blank_tab()
+  tab.set_time_zone(zone)
+  tab.visit("/")
+  wait(36h)
+  if each(none, some("Cannery Row Apartments"), some("Ferry Street Market")) is some(sample) {
+    choose(tab, "Add a fresh sample")
+    tab.click(role(:menuitem, sample))
+    expect tab.value("Project name") == sample
+  } else {
+    choose(tab, "New project…")
+    tab.click("Start comparing")
+  }
+
+  expect tab.value("File on") == today
 }
