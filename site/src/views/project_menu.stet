@@ -24,9 +24,13 @@ fn duplicate_project() {
   workspace.add_project(Project { ..workspace.project, name: "{workspace.project.title()} (copy)" })
 }
 
+fn add_sample(at: Int) {
+  workspace.add_project(sample_projects(workspace.today())[at])
+}
+
 pub view ProjectMenu() {
   var is_starting = false
-  var samples = sample_projects(workspace.today())
+  var sample_names = sample_projects(workspace.today()).map(sample => sample.name)
 
   <menus.Menu class="ghost">
     view label() { "Projects" <Icon name={icons.chevron_down}/> }
@@ -34,8 +38,8 @@ pub view ProjectMenu() {
     <menus.MenuItem on.click={duplicate_project()}>"Duplicate this project"</menus.MenuItem>
     <menus.Submenu>
       view label() { "Add a fresh sample" }
-      for sample in @samples {
-        <menus.MenuItem on.click={workspace.add_project(sample)}>{sample.name}</menus.MenuItem>
+      for at, name in @sample_names key at {
+        <menus.MenuItem on.click={add_sample(at)}>{name}</menus.MenuItem>
       }
     </menus.Submenu>
     <menus.MenuItem disabled={workspace.projects.size == 1} on.click={delete_project()}>
