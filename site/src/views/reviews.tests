@@ -33,3 +33,10 @@ test "reviews can be added, up to thirty in all" {
   tab.click("Zoning review")
   expect tab.count(css(".review")) == 30 and tab.is_disabled("Add a review to Middling")
 }
+
+test "two reviews that tie for longest are both on the longest chain" {
+  tab = open_project(depot())
+  tab.click("Fire, 3 rounds")
+  expect tab.texts(css(".route-a .days")) == ["20 days", "40 days", "40 days"]
+  expect tab.texts(css(".route-a .is-critical b")) == ["Zoning", "Frame", "Fire"]
+}
