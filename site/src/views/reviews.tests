@@ -1,7 +1,8 @@
 import test_tabs { css }
 import ../helpers { open_project }
-import ../rules/fixtures { depot, middling }
+import ../rules/fixtures { Sketch, depot, middling, sketched_route }
 import ../rules/project { Project }
+import ../rules/rounds { Rounds }
 
 with test_tabs
 
@@ -39,4 +40,26 @@ test "two reviews that tie for longest are both on the longest chain" {
   tab.click("Fire, 3 rounds")
   expect tab.texts(css(".route-a .days")) == ["20 days", "40 days", "40 days"]
   expect tab.texts(css(".route-a .is-critical b")) == ["Zoning", "Frame", "Fire"]
+}
+
+// The days are from 0 to 2, so that many chains tie.
+test "a review is drawn as on the longest chain just when a day more would delay approval" (
+  first: Sketch,
+  rest: List<Sketch>,
+) {
+  route = sketched_route(first, rest)
+  reviews = route.reviews.map(review => Review { ..review, first_days: review.first_days % 3 })
+  approval = Schedule(reviews, Rounds()).approval
+  delaying = reviews.filter(slow => {
+    slower = reviews.map(one => if one == slow {
+      Review { ..one, first_days: one.first_days + 1 }
+    } else {
+      one
+    })
+
+    Schedule(slower, Rounds()).approval > approval
+  })
+
+  tab = open_project(Project { ..depot(), routes: [Route { ..route, reviews }] })
+  expect tab.texts(css(".is-critical b")) == delaying.map(review => review.name)
 }
