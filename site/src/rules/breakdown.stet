@@ -100,7 +100,7 @@ fn chain_to_ground(reviews: [Review], schedule: Schedule) -> List<Size> {
   chain_to(reviews, schedule.spans, schedule.groundbreaking, review => is_gate(reviews, review))
 }
 
-pub fn chain_to_approval(reviews: [Review], schedule: Schedule) -> List<Size> {
+fn chain_to_approval(reviews: [Review], schedule: Schedule) -> List<Size> {
   chain_to(reviews, schedule.spans, schedule.approval, _ => true)
 }
 

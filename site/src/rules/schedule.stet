@@ -97,6 +97,18 @@ fn last_end(reviews: [Review], spans: [Span], is_chosen: fn(Review) -> Bool) -> 
   last
 }
 
+// The positions of the reviews on any longest chain. A day more in one would delay final approval.
+pub fn Schedule.without_slack(self, reviews: [Review]) -> List<Size> {
+  var found = List<Size>()
+  for at, review in reverse reviews {
+    end = @spans[at].end
+    holds_one_up = found.any(next => reviews[next].waits_for(review) and @spans[next].start == end)
+    if holds_one_up or end == @approval { found.push(at) }
+  }
+
+  found
+}
+
 // However many reviews run side by side, together they take as long as the longest one.
 pub proof fn parallel_days_are_never_added(reviews: Reviews, rounds: Rounds) {
   require every review in reviews { review.waits_on.is_empty() }

@@ -2,7 +2,6 @@
 import icons { Icon }
 import widgets/menus
 import ../rules/city { Desk }
-import ../rules/breakdown { chain_to_approval }
 import ../rules/review { Review, max_reviews }
 import ../rules/route { Route }
 import ../rules/schedule { Schedule, Span }
@@ -14,7 +13,7 @@ import ./review_editor { ReviewEditor }
 
 pub view ReviewList(route: Route, schedule: Schedule) {
   var open_id: Int? = none
-  live critical = chain_to_approval(route.reviews, schedule)
+  live critical = schedule.without_slack(route.reviews)
 
   fn add_review(desk: Desk) {
     @open_id = route.unused_review_id()
