@@ -105,3 +105,10 @@ test "it counts the rechecks, and lists the rounds of just the desks in use" {
   expect advice.summary.ends_with("for $11,000 in fees and $1,000 of redesign exposure.")
   expect advice.assumptions.ends_with("only these correction rounds: Zoning 2, Fire 1.")
 }
+
+// Steady takes 90 days and Quick 40. Three rounds at the other desks add 30 and 90.
+test "a desk that's on its last round doesn't hide what the others would do together" {
+  expect advise(Project { ..depot(), rounds: Rounds().setting(:fire, 6) }).tipping_point
+    == "Structural round 3 would hand the lead to Steady."
+      + " Adding 3 rounds at every desk, up to round 6, would hand the lead to Steady."
+}
