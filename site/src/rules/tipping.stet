@@ -201,10 +201,11 @@ spec fn stays_late(row: DeskRow, fewer: Int) -> Bool {
   }
 }
 
-// Each desk in use has added this many rounds to the project's, and the others have added none.
+// Each desk in use has added this many rounds, or all that it had left. The others have added none.
 spec fn has_slipped(project: Project, rounds: Rounds, extra: Int) -> Bool {
   every desk: Desk {
-    rounds.at(desk) == project.rounds.at(desk) + if project.goes_to(desk) { extra } else { 0 }
+    added = if project.goes_to(desk) { extra } else { 0 }
+    rounds.at(desk) == min(project.rounds.at(desk) + added, max_rounds)
   }
 }
 
