@@ -143,7 +143,9 @@ fn tip_sentences(tips: [(Desk, RoundCount)], consequence_of_first: Str) -> Text 
 
 fn every_desk_tip(project: Project, leader: Size) -> Text {
   (extra, rounds) = tip_at_every_desk(project) else return ""
-  " Adding {wording.rounds(extra)} at every desk would {consequence(project, leader, rounds)}."
+  runs_out = project.rounds.adding(extra, project.desks()) is none
+  where_added = if runs_out { "at every desk, up to round {max_rounds}," } else { "at every desk" }
+  " Adding {wording.rounds(extra)} {where_added} would {consequence(project, leader, rounds)}."
 }
 
 fn consequence(project: Project, leader: Size, rounds: Rounds) -> Text {

@@ -48,3 +48,14 @@ pub fn Rounds.adding(self, extra: Int, desks: [Desk]) -> Rounds? {
 
   rounds
 }
+
+pub fn Rounds.adding_up_to_last(self, extra: RoundCount, desks: [Desk]) -> Rounds {
+  claim every desk: Desk {
+    result.at(desk) == if desks.has(desk) { min(@at(desk) + extra, max_rounds) } else { @at(desk) }
+  }
+
+  var rounds = self
+  for desk in desks { rounds = rounds.setting(desk, min(@at(desk) + extra, max_rounds)) }
+
+  rounds
+}

@@ -217,8 +217,8 @@ spec fn survives_slipping(project: Project, extra: Int) -> Bool {
   }
 }
 
-// The fewest further rounds that change the winner, if every desk adds them at once. The search
-// ends when any desk runs out of rounds.
+// The fewest further rounds that change the winner, if every desk adds them at once. A desk that
+// runs out of rounds stays on its last, and the others go on.
 pub fn tip_at_every_desk(project: Project) -> (Int, Rounds)? {
   claim if result is some((extra, rounds)) {
     extra >= 1
@@ -236,7 +236,7 @@ pub fn tip_at_every_desk(project: Project) -> (Int, Rounds)? {
 
   leader = compare(project, project.rounds).winner
   for extra in 1..=max_rounds {
-    rounds = try project.rounds.adding(extra, project.desks())
+    rounds = project.rounds.adding_up_to_last(extra, project.desks())
     if compare(project, rounds).winner != leader { return (extra, rounds) }
   }
 

@@ -21,9 +21,10 @@ test "running out of time is a tipping point, and desks can tie for the nearest"
   expect grid[0].winners[1] is none
 }
 
-test "every desk can slip at once, until one of them runs out of rounds" {
+test "every desk can slip at once, even after one of them runs out of rounds" {
   expect tip_at_every_desk(depot()).map(tip => tip.0) == 2
-  expect tip_at_every_desk(Project { ..depot(), rounds: Rounds().setting(:zoning, 5) }) is none
+  expect tip_at_every_desk(Project { ..depot(), rounds: Rounds().setting(:zoning, 5) })
+    == some((2, Rounds().setting(:zoning, 6).setting(:structural, 2).setting(:fire, 2)))
 }
 
 test "a route's stretches are its runs of cells" {
