@@ -1,4 +1,5 @@
 import ./fixtures { date, depot, steady, three_way_depot }
+import ./review { Review }
 import ./route { Route }
 import ./score { Weights }
 import ./tipping { tipping_grid }
@@ -111,4 +112,19 @@ test "a desk that's on its last round doesn't hide what the others would do toge
   expect advise(Project { ..depot(), rounds: Rounds().setting(:fire, 6) }).tipping_point
     == "Structural round 3 would hand the lead to Steady."
       + " Adding 3 rounds at every desk, up to round 6, would hand the lead to Steady."
+}
+
+test "a tied round that sinks every route isn't passed off as a change of winner" {
+  hearing = Review { id: 9, name: "Hearing", desk: :landmarks, first_days: 1, round_days: 100 }
+  project = Project {
+    ..depot(),
+    routes: depot().routes.map(route => Route { ..route, reviews: route.reviews + [hearing] }),
+    deadline: date("2027-05-20"),
+    rounds: Rounds().setting(:structural, 1),
+  }
+
+  expect advise(project).tipping_point.starts_with(
+    "Structural round 2 would hand the lead to Steady."
+      + " Landmarks round 1 would leave no route that meets the deadline."
+  )
 }
