@@ -1,6 +1,7 @@
 import ./fixtures { date, depot, steady, three_way_depot }
 import ./review { Review }
 import ./route { Route }
+import ./samples { sample_projects }
 import ./score { Weights }
 import ./tipping { tipping_grid }
 
@@ -127,4 +128,39 @@ test "a tied round that sinks every route isn't passed off as a change of winner
     "Structural round 2 would hand the lead to Steady."
       + " Landmarks round 1 would leave no route that meets the deadline."
   )
+}
+
+// A sample with other rounds and weights. Any deadline is soon after its quickest route ends.
+data Variation { sample: u8, rounds: Rounds, weights: Weights, spare_days: u8? }
+
+fn Variation.project(self) -> Project {
+  sample = sample_projects(date("2027-03-01"))[@sample % 4]
+  quickest = compare(Project { ..sample, deadline: none }, @rounds).best.approval
+  var project = Project {
+    ..sample,
+    rounds: @rounds,
+    weights: @weights,
+    deadline: none,
+    deadline_for: :approval,
+  }
+
+  if @spare_days is some(spare) { project.deadline = sample.date_of(quickest + spare % 50) }
+  project
+}
+
+test "just the nearest tips are named, and each says whether it leaves a route on time" (
+  variation: Variation,
+) {
+  project = variation.project()
+  grid = tipping_grid(project)
+  sentences = advise(project).tipping_point.split('.').list()
+  for row in grid {
+    naming = sentences.filter(sentence => sentence.contains("{row.desk.label} round"))
+    if nearest_tips(grid).has(row) and row.tips_at is some(round) {
+      expect naming.map(sentence => sentence.ends_with("leave no route that meets the deadline"))
+        == [row.winners[round] is none]
+    } else {
+      expect naming.is_empty()
+    }
+  }
 }
