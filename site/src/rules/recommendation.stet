@@ -10,6 +10,8 @@ import ./tipping {
 }
 import ./wording { dollars, long_date, margin, points }
 
+type Tip = (Desk, RoundCount)
+
 pub data Recommendation { headline: Text, summary: Text, tipping_point: Text, assumptions: Text }
 
 pub fn Recommendation.new(
@@ -127,18 +129,32 @@ fn one_desk_tip(project: Project, leader: Size, grid: [DeskRow]) -> Text {
   (desk, round) =
     tips.first() else return "No single desk changes the winner by round {max_rounds}."
 
-  tip_sentences(tips, consequence(project, leader, project.rounds.setting(desk, round)))
+  dead_ends =
+    tips.filter(tip => compare(project, project.rounds.setting(tip.0, tip.1)).winner is none)
+  tip_sentences(tips, consequence(project, leader, project.rounds.setting(desk, round)), dead_ends)
 }
 
-fn tip_sentences(tips: [(Desk, RoundCount)], consequence_of_first: Str) -> Text {
+// `dead_ends` has the tips that would leave no route on time.
+fn tip_sentences(tips: [Tip], consequence_of_first: Str, dead_ends: [Tip]) -> Text {
   require not tips.is_empty()
   claim result.starts_with("{tips[0].0.label} round {tips[0].1} would {consequence_of_first}.")
   claim every tip in tips { names_tip(result, tip.0, tip.1) }
 
+  also = if dead_ends.has(tips[0]) { "also " } else { "" }
+  "{tips[0].0.label} round {tips[0].1} would {consequence_of_first}."
+    + tied_sentence(
+      tips[1..].filter(tip => dead_ends.has(tip)),
+      "{also}leave no route that meets the deadline",
+    )
+    + tied_sentence(tips[1..].filter(tip => not dead_ends.has(tip)), "also change the winner")
+}
+
+fn tied_sentence(tips: [Tip], outcome: Str) -> Text {
+  claim every tip in tips { names_tip(result, tip.0, tip.1) }
+
+  if tips.is_empty() { return "" }
   names = tips.map(tip => "{tip.0.label} round {tip.1}")
-  sentence = "{names[0]} would {consequence_of_first}."
-  if names.size == 1 { return sentence }
-  "{sentence} {wording.listed(names[1..], "or")} would also change the winner."
+  " {wording.listed(names, "or")} would {outcome}."
 }
 
 fn every_desk_tip(project: Project, leader: Size) -> Text {

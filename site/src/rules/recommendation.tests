@@ -16,7 +16,7 @@ test "desks that tie for the nearest tipping point are all named" {
   )
   expect advice.tipping_point.starts_with(
     "Zoning round 1 would leave no route that meets the deadline."
-      + " Structural round 1 would also change the winner."
+      + " Structural round 1 would also leave no route that meets the deadline."
   )
 }
 
@@ -97,7 +97,7 @@ test "three desks can tie for the nearest tipping point" {
 
   expect advise(project).tipping_point
     == "Zoning round 1 would leave no route that meets the deadline."
-      + " Structural round 1 or Fire round 4 would also change the winner."
+      + " Structural round 1 or Fire round 4 would also leave no route that meets the deadline."
       + " Adding 1 round at every desk would leave no route that meets the deadline."
 }
 
