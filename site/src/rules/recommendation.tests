@@ -164,3 +164,8 @@ test "just the nearest tips are named, and each says whether it leaves a route o
     }
   }
 }
+
+test "it doesn't say that no desk changes the winner when passing first time would" {
+  expect advise(Project { ..depot(), rounds: Rounds().setting(:structural, 4) }).tipping_point
+    == "No further round at one desk changes the winner by round 6, though fewer rounds could."
+}
