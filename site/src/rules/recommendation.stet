@@ -75,8 +75,23 @@ fn lead(project: Project, comparison: Comparison, winner: Size) -> Text {
   }
 }
 
+spec fn wins_every_cell(project: Project, leader: Size) -> Bool {
+  every desk: Desk {
+    every round: RoundCount {
+      if project.goes_to(desk) { winner_at(project, desk, round) == leader }
+    }
+  }
+}
+
 spec fn opens_with_nearest_tip(text: Str, project: Project, leader: Size) -> Bool {
-  if no_desk_tips(project) { return text.starts_with("No single desk changes the winner") }
+  if no_desk_tips(project) {
+    if wins_every_cell(project, leader) {
+      return text.starts_with("No single desk changes the winner")
+    }
+
+    return text.starts_with("No further round at one desk changes the winner")
+  }
+
   any desk: Desk {
     any round: RoundCount { opens_with_tip(text, project, leader, desk, round) }
   }

@@ -55,7 +55,9 @@ pub fn Rounds.adding_up_to_last(self, extra: RoundCount, desks: [Desk]) -> Round
   }
 
   var rounds = self
-  for desk in desks { rounds = rounds.setting(desk, min(@at(desk) + extra, max_rounds)) }
+  for desk in desks {
+    rounds = rounds.setting(desk, min(@at(desk) + extra, max_rounds))
+  }
 
   rounds
 }
