@@ -141,12 +141,20 @@ fn one_desk_tip(project: Project, leader: Size, grid: [DeskRow]) -> Text {
     no_nearest_tip_is_left_out(project, grid, desk, round)
   }
 
-  (desk, round) =
-    tips.first() else return "No single desk changes the winner by round {max_rounds}."
+  (desk, round) = tips.first() else return no_tip(leader, grid)
 
   dead_ends =
     tips.filter(tip => compare(project, project.rounds.setting(tip.0, tip.1)).winner is none)
   tip_sentences(tips, consequence(project, leader, project.rounds.setting(desk, round)), dead_ends)
+}
+
+fn no_tip(leader: Size, grid: [DeskRow]) -> Text {
+  if grid.all(row => row.winners.all(winner => winner == leader)) {
+    return "No single desk changes the winner by round {max_rounds}."
+  }
+
+  "No further round at one desk changes the winner by round {max_rounds},"
+    + " though fewer rounds could."
 }
 
 // `dead_ends` has the tips that would leave no route on time.
