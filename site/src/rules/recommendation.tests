@@ -169,3 +169,10 @@ test "it doesn't say that no desk changes the winner when passing first time wou
   expect advise(Project { ..depot(), rounds: Rounds().setting(:structural, 4) }).tipping_point
     == "No further round at one desk changes the winner by round 6, though fewer rounds could."
 }
+
+test "two routes of one name are told apart by their letters" {
+  routes = depot().routes.map(route => Route { ..route, name: "Phased" })
+  advice = advise(Project { ..depot(), routes })
+  expect advice.headline == "Phased (route B)"
+  expect advice.summary.ends_with("It leads Phased (route A) by 33.4 points.")
+}
