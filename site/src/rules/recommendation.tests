@@ -176,3 +176,26 @@ test "two routes of one name are told apart by their letters" {
   expect advice.headline == "Phased (route B)"
   expect advice.summary.ends_with("It leads Phased (route A) by 33.4 points.")
 }
+
+test "whatever the routes are called, each has one name of its own in every sentence" {
+  names: List<Text> = ["Phased", " Phased", "", "Route B", "Phased (route A)"]
+  var project = three_way_depot()
+  for at in 0..3 { project.routes[at].name = each(names) }
+
+  by_cost = Weights { cost: 1, groundbreaking: 0, approval: 0, risk: 0 }
+  cheapest = advise(Project { ..project, weights: by_cost }).headline
+  second = advise(Project { ..project, rounds: Rounds().setting(:structural, 1) }).headline
+  advice = advise(project)
+  expect Set.of([advice.headline, second, cheapest]).size == 3
+  expect advice.summary.contains("It leads {second} by")
+  expect advice.tipping_point.starts_with("Structural round 1 would hand the lead to {second}.")
+
+  late = advise(Project {
+    ..project,
+    deadline: date("2027-04-10"),
+    rounds: Rounds().setting(:zoning, 1).setting(:fire, 1),
+  })
+
+  expect late.summary.starts_with("{advice.headline} comes closest")
+  expect late.tipping_point.ends_with("put {advice.headline} on time.")
+}
