@@ -69,6 +69,21 @@ pub fn Project.title(self) -> Text {
   if @name.is_blank() { "Untitled project" } else { @name.trim() }
 }
 
+// What to call a route in a sentence, where it has no colored letter beside it. If two share a
+// title, they all get their letters, so that no name can then match a third route's title.
+pub fn Project.route_name(self, position: Size) -> Text {
+  require position < @routes.size
+
+  spec own = @routes[position]
+  claim result == own.title() or result == "{own.title()} (route {own.letter.label})"
+
+  route = @routes[position]
+  is_ambiguous = @routes.any(
+    one => @routes.any(other => one.letter != other.letter and one.title() == other.title())
+  )
+  if is_ambiguous { "{route.title()} (route {route.letter.label})" } else { route.title() }
+}
+
 // It's none once the project has as many routes as there are letters.
 pub fn Project.unused_letter(self) -> Letter? {
   claim every route in @routes { result != route.letter }

@@ -21,7 +21,7 @@ pub fn Recommendation.new(
 ) -> Recommendation {
   spec is_current = comparison == compare(project, project.rounds) and is_true_grid(project, grid)
   claim if is_current and winner_now(project) is some(leader) {
-    result.headline == project.routes[leader].title()
+    result.headline == project.route_name(leader)
       and opens_with_nearest_tip(result.tipping_point, project, leader)
       and names_each_nearest_tip(result.tipping_point, project)
   }
@@ -39,7 +39,7 @@ pub fn Recommendation.new(
   }
 
   Recommendation {
-    headline: project.routes[winner].title(),
+    headline: project.route_name(winner),
     summary: summary(project, comparison, winner) + lead(project, comparison, winner),
     tipping_point: one_desk_tip(project, winner, grid) + every_desk_tip(project, winner),
     assumptions: assumptions(project),
@@ -66,7 +66,7 @@ fn lead(project: Project, comparison: Comparison, winner: Size) -> Text {
   second = comparison.ranking().get(1) else return ""
   if comparison.outcomes[second].forecast.is_late() { return " No other route does." }
 
-  rival = project.routes[second].title()
+  rival = project.route_name(second)
   gap = comparison.outcomes[winner].score.total - comparison.outcomes[second].score.total
   if gap == 0 {
     " It ties with {rival} on points."
@@ -190,14 +190,14 @@ fn every_desk_tip(project: Project, leader: Size) -> Text {
 fn consequence(project: Project, leader: Size, rounds: Rounds) -> Text {
   claim match compare(project, rounds).winner {
     none => result == "leave no route that meets the deadline"
-    some(next) => result.ends_with("hand the lead to {project.routes[next].title()}")
+    some(next) => result.ends_with("hand the lead to {project.route_name(next)}")
       and result.starts_with("push it past the deadline")
         == misses_deadline(project, project.routes[leader], rounds)
   }
 
   after = compare(project, rounds)
   winner = after.winner else return "leave no route that meets the deadline"
-  handover = "hand the lead to {project.routes[winner].title()}"
+  handover = "hand the lead to {project.route_name(winner)}"
   if after.outcomes[leader].forecast.is_late() {
     "push it past the deadline and {handover}"
   } else {
@@ -210,7 +210,7 @@ fn nearest_miss(project: Project, comparison: Comparison) -> Text {
   closest =
     margins.max() else panic("a project has a route, and only a deadline rules them all out")
   position = margins.find(closest) else panic("the largest margin is in the list")
-  "{project.routes[position].title()} comes closest, at {margin(closest)}."
+  "{project.route_name(position)} comes closest, at {margin(closest)}."
 }
 
 // Every route is still late after any cut of up to this many rounds at one desk.
@@ -232,7 +232,7 @@ fn way_back(project: Project, grid: [DeskRow]) -> Text {
       and winner_at(project, cut.desk, cut.round) == cut.winner
       and no_cut_helps(project, fewer - 1)
       and result.starts_with("Holding {cut.desk.label} to {wording.rounds(cut.round)}")
-      and result.ends_with("{project.routes[cut.winner].title()} on time.")
+      and result.ends_with("{project.route_name(cut.winner)} on time.")
   }
 
   claim if is_current and smallest_cut(grid) is none {
@@ -241,7 +241,7 @@ fn way_back(project: Project, grid: [DeskRow]) -> Text {
 
   Cut { desk, round, winner } =
     smallest_cut(grid) else return "Cutting rounds at any one desk isn't enough to meet it."
-  rescued = project.routes[winner].title()
+  rescued = project.route_name(winner)
   "Holding {desk.label} to {wording.rounds(round)} would put {rescued} on time."
 }
 

@@ -48,8 +48,8 @@ pub view RoundsGrid() {
 
 view RoundCell(row: DeskRow, round: RoundCount) {
   live winner = workspace.route_at(row.winners[round])
-  live verdict = if @winner is some(route) {
-    "{route.title()} wins"
+  live verdict = if row.winners[round] is some(position) {
+    "{workspace.project.route_name(position)} wins"
   } else {
     "No route meets the deadline"
   }
