@@ -26,6 +26,10 @@ pub fn Recommendation.new(
       and names_each_nearest_tip(result.tipping_point, project)
   }
 
+  claim if is_current and winner_now(project) is some(leader) {
+    result.tipping_point.ends_with(every_desk_tip(project, leader))
+  }
+
   claim if is_current and winner_now(project) is none {
     result.headline == "No route meets the deadline"
       and result.tipping_point == way_back(project, grid)
@@ -47,6 +51,7 @@ pub fn Recommendation.new(
 }
 
 pub fn Recommendation.message(self, project: Project) -> Text {
+  claim result.starts_with("{project.title()}: {@headline}.")
   claim result.contains("Tipping point: {@tipping_point}")
 
   heading = "{project.title()}: {@headline}."
@@ -181,6 +186,12 @@ fn tied_sentence(tips: [Tip], outcome: Str) -> Text {
 }
 
 fn every_desk_tip(project: Project, leader: Size) -> Text {
+  claim match tip_at_every_desk(project) {
+    none => result == ""
+    some((extra, rounds)) => result.starts_with(" Adding {wording.rounds(extra)} at every desk")
+      and result.ends_with(" would {consequence(project, leader, rounds)}.")
+  }
+
   (extra, rounds) = tip_at_every_desk(project) else return ""
   runs_out = project.rounds.adding(extra, project.desks()) is none
   where_added = if runs_out { "at every desk, up to round {max_rounds}," } else { "at every desk" }
