@@ -199,3 +199,8 @@ test "whatever the routes are called, each has one name of its own in every sent
   expect late.summary.starts_with("{advice.headline} comes closest")
   expect late.tipping_point.ends_with("put {advice.headline} on time.")
 }
+
+// The claims say nothing about a calculation that panics.
+test "any project that can be saved gets its advice" (project: Project) {
+  expect advise(project).message(project).contains("Assumes filing on")
+}
