@@ -12,6 +12,25 @@ Alder, its fees and review times, and the four sample projects are invented.
 It's written in Stet, whose pages are experimental, and has been tried only in Chromium. It has no
 server, and keeps your projects in the browser.
 
+## Questions for the owner
+
+The brief is silent on these. The first three can change the advice, so settle them before a release.
+
+1. **Should a losing route be able to change the winner?** Scores are relative to the best figures.
+   In Ferry Street Market, removing the last-placed Outside review moves the win from Split tenant
+   work to Foundation first. A tipping point can come about in the same way, when a rival turns
+   late. And beside a risk of $0, risks of $1 and $999,999,999 both earn nothing. The alternative
+   is a fixed scale for each measure, which she'd have to set.
+2. **Should rounding be able to pick the winner?** Each part is rounded down to a tenth, so that the
+   parts add up. Exact scores of 86.53 and 86.64 can both show as 86.5, and the tie-break may then
+   pick the lower. The alternative is to rank by exact scores, so a winner might show fewer points.
+3. **Are six rounds enough?** Nothing looks past round 6. With Fire on round 6 and no days to spare,
+   the advice can be "No single desk changes the winner by round 6", though a seventh would miss
+   the deadline. The alternative is to look some rounds past whichever is picked.
+4. **Should projects be exportable?** They're only in this browser. If any part of what's saved
+   can't be read, none of it is shown. It's kept in the browser's storage, but the page has no way
+   to get it out.
+
 ## Using it
 
 1. Open a sample, or start your own from **Projects**. Set the filing date, the hard deadline and
@@ -22,6 +41,9 @@ server, and keeps your projects in the browser.
    on that round, and an outlined cell is the first round to come that changes the winner.
 4. Press a score to see its parts, and **Copy recommendation** to send the answer and its tipping
    point. Undo reaches back 100 changes, until you reload or edit in another tab.
+
+An entry is saved at Enter or when you leave its field, and a date also once its eight digits are
+in. Until then, the browser asks before you close the page, though a phone's may not.
 
 ## The rules that it keeps
 
@@ -52,13 +74,14 @@ These hold for every project, in the calculations in site/src/rules.
   many rounds, and the picked cell has the headline's winner. A row names the first round to come
   that changes the winner, and how many the lead survives. "Leads on rounds" has just the cells that
   a route wins, in whole runs.
-- **The tipping point that you copy is the nearest one.** It names every desk that ties for nearest,
-  and for the first it says who would win instead, or that no route would be on time. When the lead
-  changes hands, it says so if the leader would be late. If no single desk changes the winner, it
-  says that. If every route is late, it names the smallest cut at one desk that would put one on
-  time, or says that none would.
-- **When every desk slips together,** the search finds the fewest rounds that change the winner.
-  Putting that into its sentence is only tested.
+- **The text that you copy names the winner, and the nearest tipping point up to round 6.** It names
+  every desk that ties for nearest, and for the first it says who would win instead, or that no
+  route would be on time. When the lead changes hands, it says so if the leader would be late. It
+  says that no single desk changes the winner just when one route wins every cell of the grid. If
+  every route is late, it names the smallest cut at one desk that would put one on time, or says
+  that none would.
+- **When every desk slips together,** the text gives the fewest rounds that change the winner, and
+  what they'd do.
 - **Changing what a review waits on loses no review,** and removing one passes on just its waits.
   That a fair change is accepted is only tested.
 
@@ -77,9 +100,12 @@ within their limits. That's checked whenever they're changed or loaded.
 ### Only tested
 
 - The recommendation's other sentences: its summary, its lead over second place, the route that
-  comes closest, and its assumptions.
+  comes closest, and its assumptions. Also what the second and later tied desks would do, that no
+  other desk is named, and that two routes of one name are told apart.
+- Which reviews are marked as on the longest chain.
 - How cost and risk are split among the lines of their sums.
-- The city's four routes, the samples, the limit of six routes, editing, saving and undo.
+- The city's four routes, the samples, the limit of six routes, editing, saving and undo. That
+  saved work outlasts a killed browser was tried by hand, and a test checks only where it's saved.
 - All that's drawn. The page tests read the figures, the grid and the bars back from small projects
   that were worked out by hand, in site/src/rules/fixtures.tests. One more edits each sample, and
   after every move compares the page and the copied text with the proved calculations.
@@ -97,8 +123,11 @@ within their limits. That's checked whenever they're changed or loaded.
 - Weights that are all zero count equally. A tie goes to the earlier approval, then the earlier
   groundbreaking, the lower cost, the lower risk, and last the column further left.
 - The grid changes one desk at a time, up to round 6. The recommendation also tries every desk
-  slipping together, until one of them reaches round 6. Other combinations aren't searched, so pick
-  them in the grid.
+  slipping together, each as far as round 6. Other combinations aren't searched, so pick them in
+  the grid.
+- If two routes have the same name, the recommendation gives every route's letter too.
+- A review is on the longest chain if a day more in it would delay final approval.
+- In an amount, a comma may stand only between thousands.
 - Removing a review passes its waits on to those that waited on it.
 - A project has 1 to 6 routes, and a route has 1 to 30 reviews.
 
