@@ -38,6 +38,7 @@ test "whatever she types, the browser asks before leaving just while it's unsave
     ("Name of the review", "Alarms"),
     ("Days for each round", "7"),
     ("Exposure at filing, route A", "$5"),
+    ("A day is worth", "$5"),
   )
   tab = open_project(depot())
   review = css(".route-a .review:last-child > button")

@@ -70,6 +70,16 @@ test "projects that an earlier version saved are carried over" {
   expect tab.texts(css("[role=tab]")) == ["Depot"] and tab.is_checked("Fire, 1 round")
 }
 
+// Cannery Row Apartments, renamed, as the page saved it before projects had a day's worth.
+const saved_without_day_worth: Str = embed "saved_without_day_worth.json"
+
+test "a project that was saved without a day's worth gets one from its size" {
+  tab = open_tab("/")
+  tab.store(each(TabStorageArea.local, TabStorageArea.unsent), "workspace", saved_without_day_worth)
+  tab.reload()
+  expect tab.value("Project name") == "Rope Works" and tab.value("A day is worth") == "$2,400"
+}
+
 test "saved work that can't be read is reported, and isn't destroyed by the next change" {
   (area, kept_as) =
     each((TabStorageArea.local, "workspace"), (TabStorageArea.unsent, "workspace.unread"))

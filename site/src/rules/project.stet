@@ -6,7 +6,7 @@ import ./filings { Scope }
 import ./rounds { Rounds }
 import ./route { Letter, Route }
 import ./schedule { longest_route }
-import ./score { Weights }
+import ./score { DayWorth, Weights }
 
 pub type PlanDate = Date where 2000 <= it.year <= 2199, "Enter a date from 2000 to 2199."
 
@@ -29,11 +29,25 @@ pub data Project {
   // What has to have happened by the deadline.
   deadline_for: Milestone = :approval,
   weights: Weights = Weights { cost: 5, groundbreaking: 5, approval: 5, risk: 5 },
+  // It's none until she changes it, so read it by `day_worth`.
+  typed_day_worth: DayWorth? = none,
   rounds: Rounds = Rounds(),
   routes: Routes,
 }
 
 pub Project is Json
+
+// It starts at $100 for each million of the project's size.
+pub fn Project.day_worth(self) -> DayWorth { @typed_day_worth else (100 * @scope.millions) }
+
+pub fn Project.set_day_worth(edit self, worth: DayWorth) {
+  claim @day_worth() == worth
+
+  // Retyping the amount that's shown isn't a change, so it leaves nothing to undo.
+  claim if worth == old @day_worth() { identical(self, old self) }
+
+  if worth != @day_worth() { @typed_day_worth = worth }
+}
 
 // The deadline, counted from the filing date. It's negative if the deadline comes first.
 pub fn Project.deadline_day(self) -> Int? {

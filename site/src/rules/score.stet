@@ -39,6 +39,11 @@ pub fn ByMeasure.set(edit self, measure: Measure, value: T) {
 pub type Weight = Int where 0 <= it <= 10
 pub type Weights = ByMeasure<Weight>
 
+pub const max_day_worth = 1_000_000
+
+// What one day of waiting costs the developer, in dollars.
+pub type DayWorth = Int where 0 <= it <= max_day_worth
+
 // A number of dollars or days. Less is always better.
 pub type Figure = Int where it >= 0
 pub type Figures = ByMeasure<Figure>

@@ -21,11 +21,10 @@ fn read_dollars(text: Str) -> Dollars? {
 
 fn read_days(text: Str) -> Days? { Days.of(try read_whole(text)) }
 
-pub view DollarField(amount: Dollars, on.enter: Dollars, ...input) {
+pub view DollarField(amount: Dollars, limit: Dollars = 999_999_999, on.enter: Dollars, ...input) {
   fn enter(text: Str) {
-    dollars = read_dollars(text)
-      else return toasts.show("Enter whole dollars, from 0 to 999,999,999.", kind: :error)
-    on.enter(dollars)
+    if read_dollars(text) is some(dollars) and dollars <= limit { return on.enter(dollars) }
+    toasts.show("Enter whole dollars, from 0 to {limit.with_commas()}.", kind: :error)
   }
 
   <input inputmode="numeric" value="${amount.with_commas()}" on.change={enter(value)} .../>

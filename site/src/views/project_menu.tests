@@ -22,6 +22,7 @@ test "a new project is drafted from its size, once that's usable" {
   tab.click("Start comparing")
   expect tab.texts(css("[role=tab]")) == ["Depot", "Mill"]
   expect tab.value("Building permit, route D") == "$15,600"
+  expect tab.value("A day is worth") == "$300"
   expect tab.is_checked("Landmarks, 0 rounds")
 }
 

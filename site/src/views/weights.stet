@@ -1,6 +1,7 @@
-import ../rules/score { Measure, Weight, points_on_offer }
+import ../rules/score { Measure, Weight, max_day_worth, points_on_offer }
 import ../rules/wording
 import ../workspace
+import ./entries { DollarField }
 
 pub view WeightSliders() {
   live weights = workspace.project.weights
@@ -29,5 +30,13 @@ pub view WeightSliders() {
     if Measure.all.all(measure => @weights.at(measure) == 0) {
       <p class="hint">"With every weight at zero, the four count equally."</p>
     }
+    <label class="day-worth">
+      "A day is worth"
+      <DollarField
+        amount={workspace.project.day_worth()}
+        limit={max_day_worth}
+        on.enter={workspace.change(it => it.set_day_worth(value))}
+      />
+    </label>
   </section>
 }

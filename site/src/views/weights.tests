@@ -1,5 +1,5 @@
-import test_tabs { css }
-import ../helpers { open_project }
+import test_tabs { css, open_tab }
+import ../helpers { enter, open_project }
 import ../rules/fixtures { date, depot }
 import ../rules/project { Project }
 
@@ -20,4 +20,36 @@ test "no weight rescues a route that misses the deadline" {
   expect tab.is_visible("With every weight at zero, the four count equally.")
   tab.type("Cost weight", "10")
   expect tab.texts(css(".lane .place")) == ["Out", "1"]
+}
+
+test "a day's worth starts from the project's size, and is each project's own" {
+  tab = open_tab("/")
+  expect tab.value("A day is worth") == "$2,400"
+  enter(tab, "A day is worth", "5")
+  tab.click("Customs House Hotel")
+  expect tab.value("A day is worth") == "$3,800"
+}
+
+test "a day's worth is undone, redone and saved" {
+  (typed, shown) = each(("0", "$0"), (" $3,962", "$3,962"), ("1000000", "$1,000,000"))
+  tab = open_project(depot())
+  enter(tab, "A day is worth", typed)
+  tab.click("Undo")
+  expect tab.value("A day is worth") == "$1,000" and tab.is_disabled("Undo")
+  tab.click("Redo")
+  tab.reload()
+  expect tab.value("A day is worth") == shown
+}
+
+test "retyping the day's worth that it started with leaves nothing to undo" {
+  tab = open_project(depot())
+  enter(tab, "A day is worth", "1000")
+  expect tab.value("A day is worth") == "$1,000" and tab.is_disabled("Undo")
+}
+
+test "a day's worth that can't be used is turned down, with its own limit" {
+  tab = open_project(depot())
+  enter(tab, "A day is worth", each("", "-1", "12.50", "1,50", "1,000,001", "1000000000"))
+  expect tab.is_visible("Enter whole dollars, from 0 to 1,000,000.")
+  expect tab.value("A day is worth") == "$1,000" and tab.is_disabled("Undo")
 }
