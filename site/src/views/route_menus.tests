@@ -1,4 +1,4 @@
-import test_tabs { css }
+import test_tabs { css, open_tab }
 import ../helpers { enter, open_project }
 import ../rules/fixtures { depot }
 
@@ -34,4 +34,14 @@ test "the city's routes can be added, up to six in all" {
 
   expect tab.value("Name of route F") == "Split tenant work"
   expect tab.is_disabled("Add a route")
+}
+
+test "removing the last-placed route leaves the winner and the other scores as they were" {
+  tab = open_tab("/")
+  tab.click("Ferry Street Market")
+  (headline, scores) = (tab.texts(css(".headline")), tab.texts(css(".lane .score")))
+  tab.click("More for route C")
+  tab.click("Remove this route")
+  expect tab.texts(css(".headline")) == headline
+  expect tab.texts(css(".lane .score")) == [scores[0], scores[1], scores[3]]
 }
