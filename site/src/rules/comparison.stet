@@ -1,5 +1,5 @@
 // Weighs a project's routes against each other, and picks the winner.
-import ./project { Project }
+import ./project { Project, Routes }
 import ./rounds { Rounds }
 import ./route { Route, all_exposure, all_fees }
 import ./schedule { Schedule }
@@ -255,4 +255,39 @@ pub proof fn no_route_is_plainly_better_than_the_winner(
   claim theirs == ours
 
   worse_figures_never_score_higher(theirs, ours, comparison.best, project.weights)
+}
+
+// A route has the same score among any other routes, and in any column.
+pub proof fn no_score_depends_on_another_route(
+  project: Project,
+  rounds: Rounds,
+  position: Size,
+  others: Routes,
+  moved_to: Size,
+) {
+  require position < project.routes.size and moved_to < others.size
+  require identical(others[moved_to], project.routes[position])
+  claim compare(Project { ..project, routes: others }, rounds).outcomes[moved_to].score
+    == compare(project, rounds).outcomes[position].score
+}
+
+pub proof fn removing_a_loser_never_changes_the_winner(
+  project: Project,
+  rounds: Rounds,
+  removed: Size,
+  rest: Routes,
+) {
+  spec winner = compare(project, rounds).winner
+
+  require removed < project.routes.size and winner != removed
+  require rest.size == project.routes.size - 1
+  require every at in 0..rest.size {
+    identical(rest[at], project.routes[if at < removed { at } else { at + 1 }])
+  }
+
+  spec after = compare(Project { ..project, routes: rest }, rounds).winner
+  claim match winner {
+    none => after is none
+    some(was) => after is some(now) and now == if was < removed { was } else { was - 1 }
+  }
 }
