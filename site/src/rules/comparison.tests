@@ -1,4 +1,4 @@
-import ./fixtures { date, depot, quick, steady }
+import ./fixtures { date, depot, quick, steady, thirty_day_route }
 import ./score { Weights }
 
 test "cost and risk count every fee and every round" {
@@ -43,4 +43,19 @@ test "the winner heads the ranking" (project: Project) {
 test "routes that are all late are scored against each other" {
   comparison = compare(Project { ..depot(), deadline: date("2027-03-02") }, Rounds())
   expect comparison.outcomes.map(outcome => outcome.score.total) == [666, 1000]
+}
+
+test "a dollar less in fees doesn't outweigh $900,000,000 of exposure" {
+  project = Project {
+    ..depot(),
+    weights: Weights { cost: 10, groundbreaking: 5, approval: 5, risk: 5 },
+    routes: [
+      thirty_day_route(:a, 200_000, 0),
+      thirty_day_route(:b, 10_000, 900_000_000),
+      thirty_day_route(:c, 10_001, 1),
+    ],
+  }
+
+  comparison = compare(project, Rounds())
+  expect comparison.winner == 2
 }

@@ -1,9 +1,9 @@
 // A project that's small enough to work out by hand, and a way to generate routes.
 import time { Date }
-import ./city { Desk }
+import ./city { Desk, Dollars }
 import ./project { PlanDate, Project }
 import ./review { Review, max_reviews }
-import ./route { Fee, Route }
+import ./route { Fee, Letter, Route }
 import ./score { Weights }
 
 pub fn date(text: Str) -> PlanDate { Date.parse(text) else panic("{text} isn't a date") }
@@ -97,6 +97,16 @@ pub fn middling() -> Route {
 // and a slip that mixes up places and positions gives the right answer.
 pub fn three_way_depot() -> Project {
   Project { ..depot(), routes: [steady(), quick(), middling()] }
+}
+
+pub fn thirty_day_route(letter: Letter, fees: Dollars, exposure: Dollars) -> Route {
+  Route {
+    letter,
+    name: "",
+    fees: [Fee { id: 1, name: "Permit", amount: fees }],
+    exposure,
+    reviews: [Review { id: 1, name: "Plans", desk: :building, first_days: 30, round_days: 0 }],
+  }
 }
 
 // Generated ids rarely match, so each bit of `waits` makes the review wait on one of the eight
