@@ -291,3 +291,23 @@ pub proof fn removing_a_loser_never_changes_the_winner(
     some(was) => after is some(now) and now == if was < removed { was } else { was - 1 }
   }
 }
+
+// Between routes with the same dates, every dollar of fees and of exposure counts by its weight.
+pub proof fn the_winner_never_risks_more_than_it_saves(
+  project: Project,
+  rounds: Rounds,
+  winner: Size,
+  rival: Size,
+) {
+  spec comparison = compare(project, rounds)
+
+  require comparison.winner == winner and rival < project.routes.size
+
+  spec ours = comparison.outcomes[winner].forecast.figures
+  spec theirs = comparison.outcomes[rival].forecast.figures
+
+  require ours.groundbreaking == theirs.groundbreaking and ours.approval == theirs.approval
+
+  claim (ours.risk - theirs.risk) * project.weights.risk
+    <= (theirs.cost - ours.cost) * project.weights.cost
+}
