@@ -59,3 +59,14 @@ test "a dollar less in fees doesn't outweigh $900,000,000 of exposure" {
   comparison = compare(project, Rounds())
   expect comparison.winner == 2
 }
+
+test "the better score wins, however slightly" {
+  project = Project {
+    ..depot(),
+    weights: Weights { cost: 4, groundbreaking: 5, approval: 5, risk: 5 },
+    routes: [thirty_day_route(:a, 100_000, 1_001), thirty_day_route(:b, 100_001, 1_000)],
+  }
+
+  comparison = compare(project, Rounds())
+  expect comparison.winner == 1
+}
