@@ -311,3 +311,32 @@ pub proof fn the_winner_never_risks_more_than_it_saves(
   claim (ours.risk - theirs.risk) * project.weights.risk
     <= (theirs.cost - ours.cost) * project.weights.cost
 }
+
+// Five times a route's score in dollars, so that there's no division to round. It mustn't call
+// `Score`.
+spec fn weighted_sum(project: Project, figures: Figures) -> Int {
+  (weights, worth) = (project.weights, project.day_worth())
+  if every measure: Measure { weights.at(measure) == 0 } {
+    return 5 * (figures.cost + (figures.groundbreaking + figures.approval) * worth + figures.risk)
+  }
+
+  figures.cost * weights.cost
+    + figures.groundbreaking * worth * weights.groundbreaking
+    + figures.approval * worth * weights.approval
+    + figures.risk * weights.risk
+}
+
+pub proof fn rounding_never_picks_the_winner(
+  project: Project,
+  rounds: Rounds,
+  winner: Size,
+  rival: Size,
+) {
+  spec comparison = compare(project, rounds)
+
+  require comparison.winner == winner and rival < project.routes.size
+  require not misses_deadline(project, project.routes[rival], rounds)
+
+  claim weighted_sum(project, comparison.outcomes[winner].forecast.figures)
+    <= weighted_sum(project, comparison.outcomes[rival].forecast.figures)
+}
