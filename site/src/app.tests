@@ -63,7 +63,7 @@ test "the page and a score's parts fit a phone" {
   tab.resize(360, 800)
   expect not tab.overflows_horizontally(css("html"))
   tab.click(css(".lane.route-b .score"))
-  expect not tab.overflows_horizontally(css(".points"))
+  expect not tab.overflows_horizontally(css(".part-lines"))
 }
 
 test "the largest project, filed on the last day, still has dates" {
@@ -139,7 +139,7 @@ fn expect_routes_shown(tab: BrowserTab, project: Project) {
     figures = outcome.forecast.figures
     expect tab.texts(css("{route} .place"))
       == [if outcome.forecast.is_late() { "Out" } else { "{place + 1}" }]
-    expect tab.texts(css("{route} .score")) == List.filled(2, wording.points(outcome.score.total))
+    expect tab.texts(css("{route} .score")) == List.filled(2, wording.money(outcome.score.total))
     expect tab.texts(css("{route} .figures dd")).map(text => text.replace("best ", ""))
       == Measure.all.map(measure => wording.figure(measure, figures.at(measure)))
     expect tab.attribute(css(".lane{route} .track"), "aria-label")

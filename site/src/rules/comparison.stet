@@ -3,7 +3,9 @@ import ./project { Project, Routes }
 import ./rounds { Rounds }
 import ./route { Route, all_exposure, all_fees }
 import ./schedule { Schedule }
-import ./score { Figure, Figures, Measure, Score, is_scored, worse_figures_never_score_higher }
+import ./score {
+  Figure, Figures, Measure, Money, Score, is_scored, worse_figures_never_score_better,
+}
 
 // What happens to a route, whatever the other routes do. `spare_days` is negative if it misses the
 // deadline, and none if there's no deadline.
@@ -12,6 +14,7 @@ pub data Forecast { schedule: Schedule, figures: Figures, spare_days: Int? }
 pub data Outcome { forecast: Forecast, score: Score }
 
 // A route is known by its position in the project, which is also its position in `outcomes`.
+// `best` has the figures that the columns mark as best, and plays no part in a score.
 pub data Comparison { outcomes: List<Outcome>, best: Figures, winner: Size? }
 
 pub spec fn misses_deadline(project: Project, route: Route, rounds: Rounds) -> Bool {
@@ -63,7 +66,7 @@ pub spec fn Comparison.ranks_ahead(self, first: Size, second: Size) -> Bool {
   (one, other) = (@outcomes[first], @outcomes[second])
   (ours, theirs) = (one.forecast.figures, other.forecast.figures)
   if one.forecast.is_late() != other.forecast.is_late() { return other.forecast.is_late() }
-  if one.score.total != other.score.total { return one.score.total > other.score.total }
+  if one.score.total != other.score.total { return one.score.total < other.score.total }
   if ours.approval != theirs.approval { return ours.approval < theirs.approval }
   if ours.groundbreaking != theirs.groundbreaking {
     return ours.groundbreaking < theirs.groundbreaking
@@ -75,11 +78,11 @@ pub spec fn Comparison.ranks_ahead(self, first: Size, second: Size) -> Bool {
 }
 
 // The least of these ranks first. Equal scores go to the earlier approval, and so on down.
-fn Outcome.rank_key(self) -> (Bool, Int, Int, Int, Int, Int) {
+fn Outcome.rank_key(self) -> (Bool, Money, Int, Int, Int, Int) {
   figures = @forecast.figures
   (
     @forecast.is_late(),
-    -@score.total,
+    @score.total,
     figures.approval,
     figures.groundbreaking,
     figures.cost,
@@ -134,11 +137,11 @@ pub fn compare(project: Project, rounds: Rounds) -> Comparison {
 
   claim (result.winner is none) == every route in routes { misses_deadline(project, route, rounds) }
 
-  // No route that meets the deadline outscores the winner.
+  // No route that meets the deadline has a lower score than the winner.
   claim if result.winner is some(winner) {
     every at in 0..routes.size {
       misses_deadline(project, routes[at], rounds)
-        or result.outcomes[at].score.total <= result.outcomes[winner].score.total
+        or result.outcomes[at].score.total >= result.outcomes[winner].score.total
     }
   }
 
@@ -146,7 +149,7 @@ pub fn compare(project: Project, rounds: Rounds) -> Comparison {
   claim every at in 0..routes.size {
     outcome = result.outcomes[at]
     outcome.forecast == Forecast(project, routes[at], rounds)
-      and outcome.score == Score(outcome.forecast.figures, result.best, project.weights)
+      and outcome.score == Score(outcome.forecast.figures, project.weights, project.day_worth())
   }
 
   claim if result.winner is some(winner) {
@@ -170,14 +173,14 @@ pub fn compare(project: Project, rounds: Rounds) -> Comparison {
   }
 
   claim every outcome in result.outcomes {
-    is_scored(outcome.score, outcome.forecast.figures, result.best, project.weights)
+    is_scored(outcome.score, outcome.forecast.figures, project.weights, project.day_worth())
   }
 
   forecasts = project.routes.map(route => Forecast(project, route, rounds))
   best = best_figures(forecasts)
   outcomes = forecasts.map(forecast => Outcome {
     forecast,
-    score: Score(forecast.figures, best, project.weights),
+    score: Score(forecast.figures, project.weights, project.day_worth()),
   })
 
   Comparison { winner: pick_winner(outcomes), outcomes, best }
@@ -187,7 +190,7 @@ fn pick_winner(outcomes: [Outcome]) -> Size? {
   claim (result is none) == every outcome in outcomes { outcome.forecast.is_late() }
   claim if result is some(winner) {
     winner < outcomes.size and not outcomes[winner].forecast.is_late() and every other in outcomes {
-      other.forecast.is_late() or other.score.total <= outcomes[winner].score.total
+      other.forecast.is_late() or other.score.total >= outcomes[winner].score.total
     }
   }
 
@@ -234,7 +237,7 @@ proof fn what_ranks_ahead_of_all_is_first(comparison: Comparison, leader: Size) 
   claim comparison.ranking()[0] == leader
 }
 
-// Whatever the weights and the rounding, she's never told to pass over a route that's on time, is
+// Whatever the weights and a day's worth, she's never told to pass over a route that's on time, is
 // better on one measure, and is no worse on any.
 pub proof fn no_route_is_plainly_better_than_the_winner(
   project: Project,
@@ -254,7 +257,7 @@ pub proof fn no_route_is_plainly_better_than_the_winner(
 
   claim theirs == ours
 
-  worse_figures_never_score_higher(theirs, ours, comparison.best, project.weights)
+  worse_figures_never_score_better(theirs, ours, project.weights, project.day_worth())
 }
 
 // A route has the same score among any other routes, and in any column.

@@ -40,9 +40,9 @@ test "the winner heads the ranking" (project: Project) {
   if comparison.winner is some(winner) { expect comparison.ranking().first() == winner }
 }
 
-test "routes that are all late are scored against each other" {
+test "routes that are all late are scored as they would be on time" {
   comparison = compare(Project { ..depot(), deadline: date("2027-03-02") }, Rounds())
-  expect comparison.outcomes.map(outcome => outcome.score.total) == [666, 1000]
+  expect comparison.outcomes.map(outcome => outcome.score.total) == [120_000, 80_000]
 }
 
 test "a dollar less in fees doesn't outweigh $900,000,000 of exposure" {
@@ -58,6 +58,7 @@ test "a dollar less in fees doesn't outweigh $900,000,000 of exposure" {
 
   comparison = compare(project, Rounds())
   expect comparison.winner == 2
+  expect comparison.outcomes.map(outcome => outcome.score.total) == [460_000, 900_080_000, 80_003]
 }
 
 test "the better score wins, however slightly" {
@@ -69,4 +70,5 @@ test "the better score wins, however slightly" {
 
   comparison = compare(project, Rounds())
   expect comparison.winner == 1
+  expect comparison.outcomes.map(outcome => outcome.score.total) == [141_001, 141_000.80]
 }

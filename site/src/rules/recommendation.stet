@@ -8,7 +8,7 @@ import ./tipping {
   no_nearest_tip_is_left_out, smallest_cut, the_nearest_tips_are_the_projects, tip_at_every_desk,
   winner_at, winner_now,
 }
-import ./wording { dollars, long_date, margin, points }
+import ./wording { dollars, long_date, margin, money }
 
 type Tip = (Desk, RoundCount)
 
@@ -72,11 +72,11 @@ fn lead(project: Project, comparison: Comparison, winner: Size) -> Text {
   if comparison.outcomes[second].forecast.is_late() { return " No other route does." }
 
   rival = project.route_name(second)
-  gap = comparison.outcomes[winner].score.total - comparison.outcomes[second].score.total
+  gap = comparison.outcomes[second].score.total - comparison.outcomes[winner].score.total
   if gap == 0 {
-    " It ties with {rival} on points."
+    " It ties with {rival} in weighted cost."
   } else {
-    " It leads {rival} by {points(gap)} points."
+    " It leads {rival} by {money(gap)} in weighted cost."
   }
 }
 
@@ -270,5 +270,5 @@ fn assumptions(project: Project) -> Text {
     text.add(" {project.deadline_for.label} is due by {long_date(deadline)}.")
   }
 
-  text
+  "{text} A day is valued at {dollars(project.day_worth())}."
 }

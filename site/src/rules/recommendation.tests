@@ -39,7 +39,7 @@ test "with every route late, it names the closest and the way back" {
     summary: "Quick comes closest, at 20 days late.",
     tipping_point: "Holding Zoning to 1 round would put Quick on time.",
     assumptions: "Assumes filing on Mar 1, 2027, and only these correction rounds: Zoning 3."
-      + " Final approval is due by Apr 20, 2027.",
+      + " Final approval is due by Apr 20, 2027. A day is valued at $1,000.",
   }
 }
 
@@ -51,7 +51,7 @@ test "a deadline that nothing can meet has no way back" {
 test "twin routes tie, and never change places" {
   advice =
     advise(Project { ..depot(), routes: [steady(), Route { ..steady(), letter: :b, name: "" }] })
-  expect advice.summary.ends_with("It ties with Route B on points.")
+  expect advice.summary.ends_with("It ties with Route B in weighted cost.")
   expect advice.tipping_point == "No single desk changes the winner by round 6."
 }
 
@@ -67,18 +67,18 @@ test "the lead is over second place, and a deadline for groundbreaking is called
     headline: "Quick",
     summary: "It breaks ground on Mar 31, 2027 and has final approval on Apr 10, 2027, for $20,000"
       + " in fees and $4,000 of redesign exposure. It meets the deadline with 62 days to spare."
-      + " It leads Middling by 20.0 points.",
+      + " It leads Middling by $20,000 in weighted cost.",
     tipping_point: "Structural round 1 would hand the lead to Middling."
       + " Adding 1 round at every desk would hand the lead to Middling.",
     assumptions: "Assumes filing on Mar 1, 2027, and no correction rounds."
-      + " Groundbreaking is due by Jun 1, 2027.",
+      + " Groundbreaking is due by Jun 1, 2027. A day is valued at $1,000.",
   }
 }
 
-test "a lead of less than a point isn't called a tie" {
+test "a slight lead isn't called a tie" {
   weights = Weights { cost: 1, groundbreaking: 0, approval: 0, risk: 0 }
   advice = advise(Project { ..three_way_depot(), weights })
-  expect advice.summary.ends_with("It leads Middling by 0.5 points.")
+  expect advice.summary.ends_with("It leads Middling by $10 in weighted cost.")
 }
 
 test "it says how many rounds every desk would have to add" {
@@ -105,7 +105,9 @@ test "it counts the rechecks, and lists the rounds of just the desks in use" {
   rounds = Rounds().setting(:zoning, 2).setting(:fire, 1).setting(:landmarks, 4)
   advice = advise(Project { ..depot(), routes: [steady()], rounds })
   expect advice.summary.ends_with("for $11,000 in fees and $1,000 of redesign exposure.")
-  expect advice.assumptions.ends_with("only these correction rounds: Zoning 2, Fire 1.")
+  expect advice.assumptions.ends_with(
+    "only these correction rounds: Zoning 2, Fire 1. A day is valued at $1,000."
+  )
 }
 
 // Steady takes 90 days and Quick 40. Three rounds at the other desks add 30 and 90.
@@ -174,7 +176,7 @@ test "two routes of one name are told apart by their letters" {
   routes = depot().routes.map(route => Route { ..route, name: "Phased" })
   advice = advise(Project { ..depot(), routes })
   expect advice.headline == "Phased (route B)"
-  expect advice.summary.ends_with("It leads Phased (route A) by 33.4 points.")
+  expect advice.summary.ends_with("It leads Phased (route A) by $40,000 in weighted cost.")
 }
 
 test "whatever the routes are called, each has one name of its own in every sentence" {

@@ -1,21 +1,19 @@
-const best = Figures { cost: 100, groundbreaking: 30, approval: 60, risk: 10 }
+const figures = Figures { cost: 201, groundbreaking: 30, approval: 90, risk: 33 }
 
-test "each measure earns its share, scaled by how near it is to the best" {
-  weights = Weights { cost: 1, groundbreaking: 2, approval: 3, risk: 4 }
-  score = Score(Figures { cost: 200, groundbreaking: 30, approval: 90, risk: 30 }, best, weights)
-  expect Measure.all.map(measure => score.parts.at(measure)) == [50, 200, 200, 133]
-  expect score.total == 583
+fn parts_of(score: Score) -> List<Money> { Measure.all.map(measure => score.parts.at(measure)) }
+
+test "each part is its dollars, or its days at a day's worth, times its own multiplier" {
+  score = Score(figures, Weights { cost: 1, groundbreaking: 2, approval: 3, risk: 4 }, 7)
+  expect parts_of(score) == [40.20, 84, 378, 26.40]
+  expect score.total == 528.60
 }
 
-test "shares that don't divide evenly still make the full score" {
-  offer = points_on_offer(Weights { cost: 1, groundbreaking: 1, approval: 1, risk: 0 })
-  expect Measure.all.map(measure => offer.at(measure)) == [333, 333, 334, 0]
+test "weights that are all zero each count as 5" {
+  score = Score(figures, Weights { cost: 0, groundbreaking: 0, approval: 0, risk: 0 }, 7)
+  expect parts_of(score) == [201, 210, 630, 33]
 }
 
-test "weights that are all zero count equally" {
-  offer = points_on_offer(Weights { cost: 0, groundbreaking: 0, approval: 0, risk: 0 })
-  expect Measure.all.all(measure => offer.at(measure) == 250)
+test "days that are worth nothing add nothing" {
+  score = Score(figures, Weights { cost: 10, groundbreaking: 10, approval: 10, risk: 0 }, 0)
+  expect parts_of(score) == [402, 0, 0, 0]
 }
-
-expect points_earned(250, 0, 0) == 250
-expect points_earned(250, 5, 0) == 0

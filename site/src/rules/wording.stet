@@ -1,6 +1,6 @@
 // How figures are written. Port Alder is an American city, so they're the same in every browser.
 import time { Date }
-import ./score { Measure }
+import ./score { Measure, Money }
 
 const months: List<Text> = [
   "Jan", "Feb", "Mar", "Apr", "May", "Jun", "Jul", "Aug", "Sep", "Oct", "Nov", "Dec",
@@ -16,7 +16,14 @@ pub fn figure(measure: Measure, amount: Int) -> Text {
   if measure is :cost | :risk { dollars(amount) } else { days(amount) }
 }
 
-pub fn points(tenths: Int) -> Text { "{tenths / 10}.{tenths % 10}" }
+// Whole dollars are written without cents.
+pub fn money(amount: Money) -> Text {
+  if amount.units % 100 == 0 {
+    dollars(amount.units / 100)
+  } else {
+    "${amount.text().with_commas()}"
+  }
+}
 
 pub fn month(date: Date) -> Text { months[date.month - 1] }
 
@@ -37,5 +44,6 @@ pub fn listed(items: [Text], conjunction: Str) -> Text {
 
 expect listed(["a"], "or") == "a" and listed(["a", "b", "c"], "or") == "a, b or c"
 expect dollars(1_234_500) == "$1,234,500"
-expect points(905) == "90.5" and points(7) == "0.7"
+expect money(1_234_500) == "$1,234,500" and money(205_921.60) == "$205,921.60"
+expect money(0) == "$0" and money(0.20) == "$0.20"
 expect margin(-1) == "1 day late" and margin(0) == "0 days to spare"

@@ -47,9 +47,16 @@ view Rules() {
     </dd>
     <dt>"Scores"</dt>
     <dd>
-      "The weights share out 100 points, and a route earns them by how near it comes to the best "
-      "figure. Cost is all its fees, and risk is its redesign exposure. A tie goes to the earlier "
-      "approval, then the earlier groundbreaking, the lower cost and the lower risk."
+      "A score is a weighted cost in dollars, and lower is better. It adds up a route's fees, its "
+      "days from filing to groundbreaking and to final approval at what a day is worth, and its "
+      "redesign exposure, each times its multiplier. No score depends on another route, and "
+      "nothing is rounded. A tie goes to the earlier approval, then the earlier groundbreaking, "
+      "the lower cost and the lower risk."
+    </dd>
+    <dt>"Weights"</dt>
+    <dd>
+      "A weight runs from 0 to 10, and its multiplier is the weight ÷ 5, so 5 is face value and 8 "
+      "is ×1.6. If all four are zero, each counts as 5."
     </dd>
     <dt>"Deadline"</dt>
     <dd>"A route that misses it is out, whatever the weights. The day itself is on time."</dd>

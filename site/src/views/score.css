@@ -2,13 +2,13 @@
 
 .parts { width: min(640px, 100vw - 24px); max-width: none }
 h2 { display: flex; align-items: center; gap: 8px }
-.points :global(tbody tr:last-child > *), .points :global(td:last-child) { font-weight: 700 }
+.part-lines :global(tbody tr:last-child > *), .part-lines :global(td:last-child) { font-weight: 700 }
 
 .sums { display: grid; grid-template-columns: auto 1fr; gap: 6px 16px; font-size: 13px }
 .sums dt { color: var(--muted-foreground) }
 .sums b { white-space: nowrap }
 
 @media (width < 560px) {
-  .points :global(:is(th, td)) { padding-inline: 3px; font-size: 12px; white-space: normal }
+  .part-lines :global(:is(th, td)) { padding-inline: 3px; font-size: 12px; white-space: normal }
   .sums { grid-template-columns: 1fr; gap: 2px }
 }

@@ -5,13 +5,14 @@ import extra/data_table
 import widgets/dialog
 import ../rules/breakdown { breakdown }
 import ../rules/comparison { Outcome }
+import ../rules/project { Project }
 import ../rules/route { Route }
-import ../rules/score { Measure, full_score, points_on_offer }
-import ../rules/wording { figure, points }
+import ../rules/score { Measure, multiplier }
+import ../rules/wording { dollars, figure, money }
 import ../workspace
 import ./marks { LetterMark }
 
-data PartLine { measure: Text, figure: Text = "", best: Text = "", on_offer: Text, earned: Text }
+data PartLine { measure: Text, working: Text = "", amount: Text }
 PartLine is fields.Fields
 
 pub view ScoreButton(route: Route, outcome: Outcome) {
@@ -19,25 +20,25 @@ pub view ScoreButton(route: Route, outcome: Outcome) {
 
   <button
     class="small score"
-    aria-label="{route.title()} scores {points(outcome.score.total)}"
+    aria-label="{route.title()} scores {money(outcome.score.total)}"
     aria-haspopup="dialog"
     data-tip="See how this score adds up"
     on.click={@is_open = true}
   >
-    {points(outcome.score.total)}<Icon name={icons.chevron_right}/>
+    {money(outcome.score.total)}<Icon name={icons.chevron_right}/>
   </button>
   if @is_open {
     <dialog.Dialog class="parts" aria-label="Score of {route.title()}" on.close={@is_open = false}>
       <h2>
-        <LetterMark letter={route.letter}/>"{route.title()} scores {points(outcome.score.total)}"
+        <LetterMark letter={route.letter}/>"{route.title()} scores {money(outcome.score.total)}"
       </h2>
       if outcome.forecast.is_late() {
         <p class="alert danger">"It misses the deadline, so it can't win whatever it scores."</p>
       }
       <Parts outcome={outcome}/>
       <p class="hint">
-        "The best figure earns all the points on offer, and one twice as large earns half, rounded "
-        "down. A late route doesn't count toward the best, unless they're all late."
+        "A score is a weighted cost, and lower is better. Each multiplier is its weight ÷ 5, and "
+        "a day is worth {dollars(workspace.project.day_worth())}."
       </p>
       <Sums route={route} outcome={outcome}/>
       <footer><button on.click={@is_open = false}>"Close"</button></footer>
@@ -49,31 +50,27 @@ fn number_column(field: Str, label: Str) -> data_table.Column {
   data_table.column(field, label, sortable: false, numeric: true)
 }
 
+fn multiplication(project: Project, measure: Measure, amount: Int) -> Text {
+  worth = if measure is :cost | :risk { "" } else { " × {dollars(project.day_worth())}" }
+  "{figure(measure, amount)}{worth} × {multiplier(project.weights, measure)}"
+}
+
 view Parts(outcome: Outcome) {
   live columns = [
     data_table.column("measure", "Measure", sortable: false),
-    number_column("figure", "This route"),
-    number_column("best", "Best"),
-    number_column("on_offer", "On offer"),
-    number_column("earned", "Earned"),
+    number_column("working", "Worked out as"),
+    number_column("amount", "Weighted cost"),
   ]
   live parts = Measure.all.map(measure => PartLine {
     measure: measure.label,
-    figure: figure(measure, outcome.forecast.figures.at(measure)),
-    best: figure(measure, workspace.comparison.best.at(measure)),
-    on_offer: points(points_on_offer(workspace.project.weights).at(measure)),
-    earned: points(outcome.score.parts.at(measure)),
+    working: multiplication(workspace.project, measure, outcome.forecast.figures.at(measure)),
+    amount: money(outcome.score.parts.at(measure)),
   })
 
-  live total = PartLine {
-    measure: "Score",
-    on_offer: points(full_score),
-    earned: points(outcome.score.total),
-  }
-
+  live total = PartLine { measure: "Score", amount: money(outcome.score.total) }
   live table = data_table.table(@parts + [@total], line => line.measure, @columns)
 
-  <data_table.Table table={@table} label="Parts of the score" cards={false} class="points"/>
+  <data_table.Table table={@table} label="Parts of the score" cards={false} class="part-lines"/>
 }
 
 view Sums(route: Route, outcome: Outcome) {

@@ -11,12 +11,12 @@ test "a score opens into parts that add up to it, and so does each figure" {
   tab = open_project(Project { ..depot(), weights })
   tab.click("Zoning, 1 round")
   tab.click(css(".lane.route-a .score"))
-  expect tab.texts(css(".points tbody tr > *")).chunks(5).map(row => row.join("|")) == [
-    "Cost|$10,500|$10,500|10.0|10.0",
-    "Groundbreaking|70 days|40 days|20.0|11.4",
-    "Final approval|70 days|50 days|30.0|21.4",
-    "Risk|$1,000|$1,000|40.0|40.0",
-    "Score|||100.0|82.8",
+  expect tab.texts(css(".part-lines tbody tr > *")).chunks(3).map(row => row.join("|")) == [
+    "Cost|$10,500 × 0.2|$2,100",
+    "Groundbreaking|70 days × $1,000 × 0.4|$28,000",
+    "Final approval|70 days × $1,000 × 0.6|$42,000",
+    "Risk|$1,000 × 0.8|$800",
+    "Score||$72,900",
   ]
   expect tab.texts(css(".sums dd")) == [
     "Flat fees $9,000 + First reviews $1,000 + Rechecks $500 = $10,500",
@@ -25,7 +25,7 @@ test "a score opens into parts that add up to it, and so does each figure" {
     "Exposure at filing $1,000 + Added by corrections $0 = $1,000",
   ]
   tab.click("Close")
-  expect tab.texts(css(".lane.route-a .score")) == ["82.8"]
+  expect tab.texts(css(".lane.route-a .score")) == ["$72,900"]
 }
 
 test "a late route's score says that it can't win" {

@@ -12,10 +12,11 @@ test "the copied recommendation names the winner and its tipping point" {
   expect tab.copied()
     == "Depot: Quick.\n\n"
       + "It breaks ground on Apr 10, 2027 and has final approval on Apr 30, 2027, for $20,000 in"
-      + " fees and $5,000 of redesign exposure. It leads Steady by 7.7 points.\n\n"
+      + " fees and $5,000 of redesign exposure. It leads Steady by $10,000 in weighted cost.\n\n"
       + "Tipping point: Structural round 2 would hand the lead to Steady."
       + " Adding 1 round at every desk would hand the lead to Steady.\n\n"
       + "Assumes filing on Mar 1, 2027, and only these correction rounds: Structural 1."
+      + " A day is valued at $1,000."
 }
 
 test "the round that it names does change the winner" {

@@ -1,16 +1,14 @@
-import ../rules/score { Measure, Weight, max_day_worth, points_on_offer }
-import ../rules/wording
+import ../rules/score { Measure, Weight, max_day_worth, multiplier }
 import ../workspace
 import ./entries { DollarField }
 
 pub view WeightSliders() {
   live weights = workspace.project.weights
-  live offer = points_on_offer(@weights)
 
   <section class="panel weights" aria-label="Weights">
     <div class="heading-row">
       <h2 class="caption">"What matters to the developer"</h2>
-      <span class="hint">"Points of 100"</span>
+      <span class="hint">"Multiplier"</span>
     </div>
     for measure in Measure.all {
       <label>
@@ -24,11 +22,11 @@ pub view WeightSliders() {
           on.input={workspace.slide_weight(measure, value)}
           on.change={workspace.end_slide()}
         />
-        <b>{wording.points(@offer.at(measure))}</b>
+        <b>"×{multiplier(@weights, measure)}"</b>
       </label>
     }
     if Measure.all.all(measure => @weights.at(measure) == 0) {
-      <p class="hint">"With every weight at zero, the four count equally."</p>
+      <p class="hint">"With every weight at zero, each counts at face value."</p>
     }
     <label class="day-worth">
       "A day is worth"
