@@ -3,7 +3,7 @@ import test_tabs { BrowserTab, css, open_tab }
 import ./helpers { open_project }
 import ./rules/city { Desk }
 import ./rules/comparison { compare }
-import ./rules/fixtures { date, depot, steady }
+import ./rules/fixtures { date, depot, steady, thirty_day_route }
 import ./rules/project { Project }
 import ./rules/recommendation { Recommendation }
 import ./rules/review { Review }
@@ -64,6 +64,32 @@ test "the page and a score's parts fit a phone" {
   expect not tab.overflows_horizontally(css("html"))
   tab.click(css(".lane.route-b .score"))
   expect not tab.overflows_horizontally(css(".part-lines"))
+}
+
+fn right_edge(tab: BrowserTab, selector: Str) -> F64 {
+  box = tab.bounding_box(css(selector))
+  box.x + box.width
+}
+
+test "six scores in the millions fit their lanes, their columns and their parts, at any width" {
+  set_time_limit(120s)
+  routes = Letter.all.map(letter => thirty_day_route(letter, 88_888_888, 0))
+  var project = Project { ..depot(), deadline: date("2027-11-15"), routes }
+  project.weights.cost = 4
+  tab = open_project(project)
+  expect tab.texts(css(".score")) == List.filled(12, "$71,171,110.40")
+  for width in [360, 440, 804, 900, 1224] {
+    tab.resize(width, 800)
+    for box in ["html", ".lane.route-f .score", ".route-f > header", ".route.route-f .score"] {
+      expect not tab.overflows_horizontally(css(box))
+    }
+
+    expect right_edge(tab, ".lane.route-f .score") <= right_edge(tab, ".lane.route-f")
+    expect tab.bounding_box(css(".months")).x == tab.bounding_box(css(".lane.route-f .track")).x
+    tab.click(css(".lane.route-f .score"))
+    expect right_edge(tab, ".part-lines table") <= right_edge(tab, ".part-lines")
+    tab.click("Close")
+  }
 }
 
 test "the largest project, filed on the last day, still has dates" {

@@ -2,18 +2,26 @@
 .swatch.pale { opacity: 0.35 }
 .swatch.line { width: 2px; height: 13px; background: var(--late) }
 
+/* The months and the lanes share these columns, so they stay in line however wide a score is. */
+.chart {
+  display: grid;
+  grid-template-columns: 24px 20px 176px minmax(128px, auto) minmax(0, 1fr);
+  gap: 0 8px;
+}
+
+.chart > .hint { grid-column: 1 / 5; padding-bottom: 2px }
+.lanes, .lane { display: grid; grid-template-columns: subgrid; grid-column: 1 / -1 }
+.lane > :global(.score) { justify-content: end }
+
 /* The right margin leaves room for a date after the longest bar. */
 .months, .track { position: relative; margin-right: 48px }
-.months { height: 18px; margin-left: 316px; font-size: 11.5px; color: var(--muted-foreground) }
+.months { height: 18px; font-size: 11.5px; color: var(--muted-foreground) }
 .months span { position: absolute; translate: -50%; white-space: nowrap; transition: left 0.3s }
 
 .lanes { padding: 0; list-style: none }
 
 .lane {
-  display: grid;
-  grid-template-columns: 24px 20px 176px 64px minmax(0, 1fr);
   align-items: center;
-  gap: 0 8px;
   height: 44px;
   margin: 0;
   border-top: 1px solid var(--rule);
@@ -52,8 +60,17 @@
 .is-late .bar { --route: var(--muted-foreground) }
 .is-short b { visibility: hidden }
 
-@media (width < 740px), (900px <= width < 1160px) {
-  .months { margin-left: 0 }
-  .lane { grid-template: 42px 1fr / 24px 20px minmax(0, 1fr) 64px; height: 76px }
-  .track { grid-column: 1 / -1 }
+@media (width < 804px), (900px <= width < 1224px) {
+  .chart { grid-template-columns: 24px 20px minmax(0, 1fr) auto }
+  .lane { grid-template-rows: 42px 1fr; height: 76px }
+  .months, .track { grid-column: 1 / -1 }
+}
+
+/* A score would crowd out the name, so it goes on the line below. */
+@media (width < 440px) {
+  .lane { grid-template-rows: 26px 28px 1fr; height: 90px }
+  .name { display: contents }
+  .name strong { grid-column: 3 / -1 }
+  .margin { grid-area: 2 / 3 }
+  .lane > :global(.score) { grid-area: 2 / 4 }
 }

@@ -12,7 +12,8 @@ pub view Ranking() {
       <h2 class="caption">"Ranking and timelines"</h2>
       <Legend/>
     </div>
-    <div>
+    <div class="chart">
+      <p class="hint">"Scores are weighted costs. " <b>"Lower is better."</b></p>
       <div class="months" aria-hidden="true">
         for tick in workspace.axis.ticks {
           <span style.left="{workspace.axis.percent(tick.day)}%">{tick.label}</span>

@@ -10,6 +10,7 @@ test "each lane has its route's place, score and dates" {
   expect tab.texts(css(".lane strong")) == ["Steady", "Quick"]
   expect tab.texts(css(".lane .place")) == ["2", "1"]
   expect tab.texts(css(".lane .score")) == ["$120,000", "$80,000"]
+  expect tab.is_visible("Lower is better.")
   expect tab.texts(css(".to-ground")) == ["Apr 30", "Mar 31"]
   expect tab.texts(css(".to-approval")) == ["Apr 30", "Apr 10"]
   expect tab.attribute(css(".lane.route-b"), "style") == "translate: 0px -100%;"

@@ -22,6 +22,7 @@
 header div { display: flex; align-items: center; gap: 3px }
 header input { flex: 1; font-size: 14px; font-weight: 700 }
 .standing { flex: 1 }
+.score-line { flex-wrap: wrap; justify-content: space-between }
 .is-winner > header { background: color-mix(in srgb, var(--route) 11%, var(--sheet)) }
 .is-winner .standing { font-weight: 700; color: var(--route) }
 
@@ -43,4 +44,6 @@ header input { flex: 1; font-size: 14px; font-weight: 700 }
 
 @media print {
   .routes { grid-auto-columns: minmax(0, 1fr) }
+  .score-line :global(.score) { padding: 0; background: none; font-size: 12px }
+  .score-line :global(.score svg) { display: none }
 }

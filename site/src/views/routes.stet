@@ -69,8 +69,11 @@ view RouteColumn(
             "Ranks {place + 1} of {workspace.ranking.size}"
           }
         </span>
-        <ScoreButton route={route} outcome={outcome}/>
         <RouteMenu route={route}/>
+      </div>
+      <div class="score-line">
+        <span class="muted">"Score"</span>
+        <ScoreButton route={route} outcome={outcome}/>
       </div>
     </header>
     <Figures forecast={outcome.forecast}/>

@@ -10,5 +10,6 @@ h2 { display: flex; align-items: center; gap: 8px }
 
 @media (width < 560px) {
   .part-lines :global(:is(th, td)) { padding-inline: 3px; font-size: 12px; white-space: normal }
+  .part-lines :global(td:last-child) { white-space: nowrap }
   .sums { grid-template-columns: 1fr; gap: 2px }
 }

@@ -28,13 +28,14 @@ pub view WeightSliders() {
     if Measure.all.all(measure => @weights.at(measure) == 0) {
       <p class="hint">"With every weight at zero, each counts at face value."</p>
     }
-    <label class="day-worth">
-      "A day is worth"
+    <div class="day-worth">
+      <label for="day-worth">"A day is worth"</label>
       <DollarField
+        id="day-worth"
         amount={workspace.project.day_worth()}
         limit={max_day_worth}
         on.enter={workspace.change(it => it.set_day_worth(value))}
       />
-    </label>
+    </div>
   </section>
 }
