@@ -112,7 +112,14 @@ test "the largest project, filed on the last day, still has dates" {
 
 test "nothing that's clicked or typed at random breaks the page" {
   set_time_limit(120s)
-  open_project(depot()).run_random_steps(150)
+  tab = open_project(depot())
+  for _ in 0..150 {
+    tab.run_random_steps(1)
+
+    // After a reload that leaves the page shorter, its scroll position is held until a key or the
+    // wheel is used. She'd use one to reach the next control, but a test's click scrolls by script.
+    tab.press("shift")
+  }
 }
 
 type Move =
