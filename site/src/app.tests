@@ -1,6 +1,6 @@
 import random
 import test_tabs { BrowserTab, css, open_tab }
-import ./helpers { open_project }
+import ./helpers { enter, open_project }
 import ./rules/city { Desk }
 import ./rules/comparison { compare }
 import ./rules/fixtures { date, depot, steady, thirty_day_route }
@@ -10,7 +10,7 @@ import ./rules/review { Review }
 import ./rules/rounds { RoundCount }
 import ./rules/route { Letter, Route }
 import ./rules/samples { sample_projects }
-import ./rules/score { Measure, Weight }
+import ./rules/score { DayWorth, Measure, Weight }
 import ./rules/tipping { tipping_grid }
 import ./rules/wording { long_date }
 
@@ -92,7 +92,7 @@ test "six scores in the millions fit their lanes, their columns and their parts,
   }
 }
 
-test "the largest project, filed on the last day, still has dates" {
+test "the largest project, filed on the last day, still has dates and scores" {
   set_time_limit(120s)
   reviews = List.filled_by(30, id => Review {
     id,
@@ -108,6 +108,11 @@ test "the largest project, filed on the last day, still has dates" {
   tab = open_project(Project { ..depot(), filed_on: date("2199-12-31"), routes })
   for _ in 0..6 { tab.click("One more at every desk") }
   expect tab.texts(css(".route-f .figures dd"))[2] == "best 209,790 days"
+  enter(tab, "A day is worth", "1,000,000")
+  for measure in Measure.all { tab.type("{measure.label} weight", "10") }
+
+  // Twice the sum of $180,000,008,820 in fees, $419,580,000,000 in days and $1,000 of exposure.
+  expect tab.texts(css(".lane.route-f .score")) == ["$1,199,160,019,640"]
 }
 
 test "nothing that's clicked or typed at random breaks the page" {
@@ -125,6 +130,7 @@ test "nothing that's clicked or typed at random breaks the page" {
 type Move =
   | pick(Desk, RoundCount)
   | weigh(Measure, Weight)
+  | value_day(DayWorth)
   | set_deadline(days_after_filing: u8)
   | remove(Letter)
 
@@ -135,6 +141,7 @@ fn moves_for(seed: u64) -> List<Move> {
     if turn > 0 { moves.push(:remove(Letter.all[turn - 1])) }
     moves.push(:pick(Desk.all[rng.below(7)], rng.below(7)))
     moves.push(:weigh(Measure.all[rng.below(4)], rng.below(11)))
+    if turn == 0 { moves.push(:value_day(rng.below(20_000))) }
     moves.push(:set_deadline(u8(50 + rng.below(200))))
   }
 
@@ -151,6 +158,10 @@ fn make_move(tab: BrowserTab, edit project: Project, move: Move) {
     :weigh(measure, weight) => {
       tab.type("{measure.label} weight", "{weight}")
       project.weights.set(measure, weight)
+    }
+    :value_day(worth) => {
+      enter(tab, "A day is worth", "{worth}")
+      project.typed_day_worth = worth
     }
     :set_deadline(day) => {
       tab.type("Hard deadline", "{project.date_of(day)}")

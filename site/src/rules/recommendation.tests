@@ -1,4 +1,4 @@
-import ./fixtures { date, depot, steady, three_way_depot }
+import ./fixtures { date, depot, steady, thirty_day_route, three_way_depot }
 import ./review { Review }
 import ./route { Route }
 import ./samples { sample_projects }
@@ -79,6 +79,21 @@ test "a slight lead isn't called a tie" {
   weights = Weights { cost: 1, groundbreaking: 0, approval: 0, risk: 0 }
   advice = advise(Project { ..three_way_depot(), weights })
   expect advice.summary.ends_with("It leads Middling by $10 in weighted cost.")
+}
+
+test "twenty cents is a lead, and an exact tie goes to the lower cost" {
+  (cheaper, safer) = (thirty_day_route(:a, 100_000, 1_001), thirty_day_route(:b, 100_001, 1_000))
+  var project = Project {
+    ..depot(),
+    weights: Weights { cost: 4, groundbreaking: 5, approval: 5, risk: 5 },
+    routes: if each(true, false) { [cheaper, safer] } else { [safer, cheaper] },
+  }
+
+  expect advise(project).summary.ends_with("It leads Route A by $0.20 in weighted cost.")
+  project.weights = Weights { cost: 0, groundbreaking: 0, approval: 0, risk: 0 }
+  expect compare(project, Rounds()).outcomes.all(outcome => outcome.score.total == 161_001)
+  expect advise(project).headline == "Route A"
+  expect advise(project).summary.ends_with("It ties with Route B in weighted cost.")
 }
 
 test "it says how many rounds every desk would have to add" {

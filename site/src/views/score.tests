@@ -1,4 +1,4 @@
-import test_tabs { css }
+import test_tabs { css, open_tab }
 import ../helpers { open_project }
 import ../rules/fixtures { date, depot }
 import ../rules/project { Project }
@@ -42,5 +42,26 @@ test "each milestone has its own sum, and corrections have their own line of the
     "Zoning 20 days + Footings 20 days = 40 days",
     "Zoning 20 days + Footings 20 days + Frame 20 days = 60 days",
     "Exposure at filing $4,000 + Added by corrections $1,000 = $5,000",
+  ]
+}
+
+test "Tidewater Labs' scores, lead and parts are shown to the cent" {
+  tab = open_tab("/")
+  tab.click("Tidewater Labs")
+  expect tab.value("A day is worth") == "$6,200"
+  expect tab.texts(css(".route .score"))
+    == ["$2,221,136", "$2,226,942.40", "$2,015,214.40", "$2,476,615.20"]
+  expect tab.texts(css(".lane .place")) == ["2", "3", "1", "Out"]
+  tab.click("Copy recommendation")
+  copied = tab.copied() else ""
+  expect copied.contains("It leads Complete application by $205,921.60 in weighted cost.")
+  expect copied.ends_with("A day is valued at $6,200.")
+  tab.click(css(".lane.route-c .score"))
+  expect tab.texts(css(".part-lines tbody tr > *")).chunks(3).map(row => row.join("|")) == [
+    "Cost|$776,212 × 1.2|$931,454.40",
+    "Groundbreaking|76 days × $6,200 × 0.4|$188,480",
+    "Final approval|76 days × $6,200 × 1.6|$753,920",
+    "Risk|$235,600 × 0.6|$141,360",
+    "Score||$2,015,214.40",
   ]
 }

@@ -56,3 +56,17 @@ test "a day's worth that can't be used is turned down, with its own limit" {
   expect tab.is_visible("Enter whole dollars, from 0 to 1,000,000.")
   expect tab.value("A day is worth") == "$1,000" and tab.is_disabled("Undo")
 }
+
+test "one dollar in a day's worth changes Tidewater Labs' winner" {
+  tab = open_tab("/")
+  tab.click("Tidewater Labs")
+  rivals = css(".lane:is(.route-a, .route-c) .score")
+  enter(tab, "A day is worth", "3,962")
+  expect tab.is_visible("Outside review wins")
+  expect tab.texts(rivals) == ["$1,675,064", "$1,675,038.40"]
+  enter(tab, "A day is worth", "3,961")
+  expect tab.is_visible("Complete application wins")
+  expect tab.texts(rivals) == ["$1,674,820", "$1,674,886.40"]
+  enter(tab, "A day is worth", "1,000,001")
+  expect tab.texts(rivals) == ["$1,674,820", "$1,674,886.40"]
+}
