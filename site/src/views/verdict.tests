@@ -1,6 +1,9 @@
 import test_tabs { css }
 import ../helpers { open_project }
-import ../rules/fixtures { depot }
+import ../rules/fixtures { date, depot }
+import ../rules/project { Project }
+import ../rules/review { Review }
+import ../rules/route { Route }
 
 with test_tabs
 
@@ -27,4 +30,25 @@ test "the round that it names does change the winner" {
   expect tab.texts(css(".headline")) == ["Steady wins"]
   tab.type("Hard deadline", "2027-04-01")
   expect tab.texts(css(".headline")) == ["No route meets the deadline"]
+}
+
+test "a desk on round 6 with no days to spare isn't passed off as safe" {
+  fire = Review { id: 1, name: "Fire", desk: :fire, first_days: 10, round_days: 10 }
+  tab = open_project(Project {
+    id: 1,
+    name: "Depot",
+    filed_on: date("2027-03-01"),
+    deadline: date("2027-05-10"),
+    routes: [Route { letter: :a, name: "Only", fees: [], exposure: 0, reviews: [fire] }],
+  })
+
+  no_tip = "Tipping point: No single desk changes the winner by round 6."
+  warned = "{no_tip} Fire is on round 6, and later rounds aren't checked."
+  tab.click("Fire, 6 rounds")
+  expect tab.texts(css(".lane :is(.margin, .score)")) == ["0 days to spare", "$140,000"]
+  expect tab.texts(css(".tipping-point")) == [warned]
+  tab.click("Copy recommendation")
+  expect (tab.copied() else "").contains("\n{warned}\n")
+  tab.click("Fire, 5 rounds")
+  expect tab.texts(css(".tipping-point")) == [no_tip]
 }
