@@ -30,6 +30,13 @@ pub fn Recommendation.new(
     result.tipping_point.ends_with(every_desk_tip(project, leader))
   }
 
+  // A desk whose next round wasn't tried is never passed off as safe.
+  claim if is_current and winner_now(project) is not none {
+    every desk: Desk {
+      if is_out_of_rounds(project, desk) { warns_of(result.tipping_point, desk) }
+    }
+  }
+
   claim if is_current and winner_now(project) is none {
     result.headline == "No route meets the deadline"
       and result.tipping_point == way_back(project, grid)
@@ -196,6 +203,14 @@ fn every_desk_tip(project: Project, leader: Size) -> Text {
   runs_out = project.rounds.adding(extra, project.desks()) is none
   where_added = if runs_out { "at every desk, up to round {max_rounds}," } else { "at every desk" }
   " Adding {wording.rounds(extra)} {where_added} would {consequence(project, leader, rounds)}."
+}
+
+spec fn is_out_of_rounds(project: Project, desk: Desk) -> Bool {
+  project.goes_to(desk) and project.rounds.at(desk) == 6
+}
+
+spec fn warns_of(text: Str, desk: Desk) -> Bool {
+  text.contains(desk.label) and text.ends_with(" on round 6, and later rounds aren't checked.")
 }
 
 fn consequence(project: Project, leader: Size, rounds: Rounds) -> Text {
