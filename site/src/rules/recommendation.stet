@@ -27,7 +27,7 @@ pub fn Recommendation.new(
   }
 
   claim if is_current and winner_now(project) is some(leader) {
-    result.tipping_point.ends_with(every_desk_tip(project, leader))
+    result.tipping_point.ends_with(every_desk_tip(project, leader) + unchecked_rounds(project))
   }
 
   // A desk whose next round wasn't tried is never passed off as safe.
@@ -52,7 +52,9 @@ pub fn Recommendation.new(
   Recommendation {
     headline: project.route_name(winner),
     summary: summary(project, comparison, winner) + lead(project, comparison, winner),
-    tipping_point: one_desk_tip(project, winner, grid) + every_desk_tip(project, winner),
+    tipping_point: one_desk_tip(project, winner, grid)
+      + every_desk_tip(project, winner)
+      + unchecked_rounds(project),
     assumptions: assumptions(project),
   }
 }
@@ -211,6 +213,19 @@ spec fn is_out_of_rounds(project: Project, desk: Desk) -> Bool {
 
 spec fn warns_of(text: Str, desk: Desk) -> Bool {
   text.contains(desk.label) and text.ends_with(" on round 6, and later rounds aren't checked.")
+}
+
+fn unchecked_rounds(project: Project) -> Text {
+  claim result.is_empty() == every desk: Desk { not is_out_of_rounds(project, desk) }
+  claim every desk: Desk {
+    if is_out_of_rounds(project, desk) { warns_of(result, desk) }
+  }
+
+  desks = project.desks().filter(desk => project.rounds.at(desk) == max_rounds)
+  if desks.is_empty() { return "" }
+  names = wording.listed(desks.map(desk => Text(desk.label)), "and")
+  verb = if desks.size == 1 { "is" } else { "are" }
+  " {names} {verb} on round {max_rounds}, and later rounds aren't checked."
 }
 
 fn consequence(project: Project, leader: Size, rounds: Rounds) -> Text {

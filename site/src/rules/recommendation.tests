@@ -130,6 +130,25 @@ test "a desk that's on its last round doesn't hide what the others would do toge
   expect advise(Project { ..depot(), rounds: Rounds().setting(:fire, 6) }).tipping_point
     == "Structural round 3 would hand the lead to Steady."
       + " Adding 3 rounds at every desk, up to round 6, would hand the lead to Steady."
+      + " Fire is on round 6, and later rounds aren't checked."
+}
+
+test "the desks in use that are on round 6 are listed in the grid's order" {
+  var project = Project { ..depot(), routes: [steady()], rounds: Rounds().setting(:landmarks, 6) }
+  no_tip = "No single desk changes the winner by round 6."
+  expect advise(project).tipping_point == no_tip
+  project.rounds = project.rounds.setting(:fire, 6).setting(:zoning, 6)
+  expect advise(project).tipping_point
+    == "{no_tip} Zoning and Fire are on round 6, and later rounds aren't checked."
+  project.rounds = project.rounds.setting(:structural, 6)
+  expect advise(project).tipping_point
+    == "{no_tip} Zoning, Structural and Fire are on round 6, and later rounds aren't checked."
+}
+
+test "with no winner, there's no warning about later rounds" {
+  rounds = Rounds().setting(:zoning, 6)
+  expect advise(Project { ..depot(), deadline: date("2027-04-20"), rounds }).tipping_point
+    == "Holding Zoning to 1 round would put Quick on time."
 }
 
 test "a tied round that sinks every route isn't passed off as a change of winner" {

@@ -43,7 +43,8 @@ view Rules() {
     <dt>"Rounds"</dt>
     <dd>
       "A desk's rounds apply to every review at that desk, so a route that goes there twice is "
-      "corrected twice. Each round adds days, a recheck fee and redesign exposure."
+      "corrected twice. Each round adds days, a recheck fee and redesign exposure. Rounds after "
+      "the sixth aren't checked, and the tipping point says so when a desk is on round 6."
     </dd>
     <dt>"Scores"</dt>
     <dd>
