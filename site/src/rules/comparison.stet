@@ -1,8 +1,8 @@
 // Weighs a project's routes against each other, and picks the winner.
 import ./project { Project, Routes }
 import ./rounds { Rounds }
-import ./route { Route, all_exposure, all_fees }
-import ./schedule { Schedule }
+import ./route { Route, all_exposure, all_fees, more_rounds_never_save_money }
+import ./schedule { Schedule, more_rounds_never_bring_a_date_forward }
 import ./score {
   Figure, Figures, Measure, Money, Score, is_scored, worse_figures_never_score_better,
 }
@@ -260,7 +260,29 @@ pub proof fn no_route_is_plainly_better_than_the_winner(
   worse_figures_never_score_better(theirs, ours, project.weights, project.day_worth())
 }
 
-// A route has the same score among any other routes, and in any column.
+pub proof fn more_rounds_never_improve_a_score(
+  project: Project,
+  position: Size,
+  fewer: Rounds,
+  more: Rounds,
+) {
+  require position < project.routes.size and fewer.is_at_most(more)
+
+  spec early = compare(project, fewer).outcomes[position]
+  spec late = compare(project, more).outcomes[position]
+  claim early.score.total <= late.score.total
+
+  more_rounds_never_save_money(project.routes[position], fewer, more)
+  more_rounds_never_bring_a_date_forward(project.routes[position].reviews, fewer, more)
+  worse_figures_never_score_better(
+    early.forecast.figures,
+    late.forecast.figures,
+    project.weights,
+    project.day_worth(),
+  )
+}
+
+// A route has the same forecast and score among any other routes, and in any column.
 pub proof fn no_score_depends_on_another_route(
   project: Project,
   rounds: Rounds,
@@ -270,8 +292,8 @@ pub proof fn no_score_depends_on_another_route(
 ) {
   require position < project.routes.size and moved_to < others.size
   require identical(others[moved_to], project.routes[position])
-  claim compare(Project { ..project, routes: others }, rounds).outcomes[moved_to].score
-    == compare(project, rounds).outcomes[position].score
+  claim compare(Project { ..project, routes: others }, rounds).outcomes[moved_to]
+    == compare(project, rounds).outcomes[position]
 }
 
 pub proof fn removing_a_loser_never_changes_the_winner(
@@ -292,6 +314,27 @@ pub proof fn removing_a_loser_never_changes_the_winner(
   claim match winner {
     none => after is none
     some(was) => after is some(now) and now == if was < removed { was } else { was - 1 }
+  }
+
+  // Each winner is in the other comparison too, so it would rank ahead of a different one there.
+  if winner is some(was) {
+    no_score_depends_on_another_route(
+      project,
+      rounds,
+      was,
+      rest,
+      if was < removed { was } else { was - 1 },
+    )
+  }
+
+  if after is some(now) {
+    no_score_depends_on_another_route(
+      project,
+      rounds,
+      if now < removed { now } else { now + 1 },
+      rest,
+      now,
+    )
   }
 }
 

@@ -224,6 +224,10 @@ fn unchecked_rounds(project: Project) -> Text {
   desks = project.desks().filter(desk => project.rounds.at(desk) == max_rounds)
   if desks.is_empty() { return "" }
   names = wording.listed(desks.map(desk => Text(desk.label)), "and")
+  prove every desk: Desk {
+    if is_out_of_rounds(project, desk) { desks.has(desk) and names.contains(desk.label) }
+  }
+
   verb = if desks.size == 1 { "is" } else { "are" }
   " {names} {verb} on round {max_rounds}, and later rounds aren't checked."
 }
