@@ -12,29 +12,10 @@ Alder, its fees and review times, and the four sample projects are invented.
 It's written in Stet, whose pages are experimental, and has been tried only in Chromium. It has no
 server, and keeps your projects in the browser.
 
-## Questions for the owner
-
-The brief is silent on these. The first three can change the advice, so settle them before a release.
-
-1. **Should a losing route be able to change the winner?** Scores are relative to the best figures.
-   In Ferry Street Market, removing the last-placed Outside review moves the win from Split tenant
-   work to Foundation first. A tipping point can come about in the same way, when a rival turns
-   late. And beside a risk of $0, risks of $1 and $999,999,999 both earn nothing. The alternative
-   is a fixed scale for each measure, which she'd have to set.
-2. **Should rounding be able to pick the winner?** Each part is rounded down to a tenth, so that the
-   parts add up. Exact scores of 86.53 and 86.64 can both show as 86.5, and the tie-break may then
-   pick the lower. The alternative is to rank by exact scores, so a winner might show fewer points.
-3. **Are six rounds enough?** Nothing looks past round 6. With Fire on round 6 and no days to spare,
-   the advice can be "No single desk changes the winner by round 6", though a seventh would miss
-   the deadline. The alternative is to look some rounds past whichever is picked.
-4. **Should projects be exportable?** They're only in this browser. If any part of what's saved
-   can't be read, none of it is shown. It's kept in the browser's storage, but the page has no way
-   to get it out.
-
 ## Using it
 
-1. Open a sample, or start your own from **Projects**. Set the filing date, the hard deadline and
-   the four weights.
+1. Open a sample, or start your own from **Projects**. Set the filing date, the hard deadline, the
+   four weights and what a day is worth.
 2. In each route's column, edit its fees and its redesign exposure. Open a review to change its
    days, its fees and what it waits on.
 3. In the grid, pick how many correction rounds each desk asks for. Each cell shows who would win
@@ -44,6 +25,28 @@ The brief is silent on these. The first three can change the advice, so settle t
 
 An entry is saved at Enter or when you leave its field, and a date also once its eight digits are
 in. Until then, the browser asks before you close the page, though a phone's may not.
+
+## The score
+
+A score is a weighted cost in dollars. **Lower is better,** and the lowest among the routes that are
+on time wins. A late route is scored in the same way, and ranks after them all. It has four parts:
+
+- **Cost:** all the fees × its multiplier.
+- **Groundbreaking:** its days from filing × a day's worth × its multiplier.
+- **Final approval:** its days from filing × a day's worth × its multiplier.
+- **Risk:** the redesign exposure × its multiplier.
+
+A weight runs from 0 to 10, and its multiplier is the weight ÷ 5. If all four are zero, each counts
+as 5. A day is worth whole dollars, from 0 to 1,000,000. Until you change it, that's $100 for each
+million of the project's size, including in projects that were saved before there was such an amount.
+Each part comes to whole cents, so nothing is rounded. Whole dollars are shown without cents.
+
+## Limits
+
+- **There's no export.** Projects are only in this browser. If any part of what's saved can't be
+  read, none of it is shown. It's kept in the browser's storage, but the page can't get it out.
+- **Nothing looks past round 6.** When there's a winner and a desk in use is picked at round 6, the
+  tipping point says so.
 
 ## The rules that it keeps
 
@@ -61,12 +64,16 @@ These hold for every project, in the calculations in site/src/rules.
 - **A route that misses the deadline can't win, under any weights.** There's a winner unless all
   are late, and its date is never past the deadline. Days to spare run from the one date to the
   other.
-- **Each score is the right one.** Cost, risk, the best figures and the points earned are exactly
-  as "Where the brief was silent" gives them. The weights share out exactly 100 points, and each
-  share is less than a tenth of a point from the exact one.
-- **Every score opens into parts that add up to it,** in the same tenths that the page shows, and
-  each sum under it comes to its figure. In a sum of days, each review waits on the one before it,
-  and no two run together.
+- **Each score is the right one.** Its multipliers and parts are exactly as "The score" gives them,
+  for the project's weights and day's worth. Rounding never picks the winner: no route that's on
+  time has a lower exact score.
+- **No route's score depends on another route,** and removing a route that isn't winning never
+  changes the winner.
+- **Another correction round never improves a route's score.**
+- **Every score opens into parts that add up to it,** to the cent, and each sum under it comes to
+  its figure. In a sum of days, each review waits on the one before it, and no two run together.
+- **Each best figure is the least among the routes that are on time,** if any is. The columns mark
+  these, and no score uses them.
 - **The ranking has every route once,** by score and then the tie-breaks, with late routes last and
   the winner first. The winner is never plainly worse than another route that's on time, that is,
   worse on one measure and better on none.
@@ -82,6 +89,8 @@ These hold for every project, in the calculations in site/src/rules.
   that none would.
 - **When every desk slips together,** the text gives the fewest rounds that change the winner, and
   what they'd do.
+- **When there's a winner, the text names every desk in use that's on round 6,** and ends by saying
+  that later rounds aren't checked.
 - **Changing what a review waits on loses no review,** and removing one passes on just its waits.
   That a fair change is accepted is only tested.
 
@@ -90,7 +99,7 @@ These hold for every project, in the calculations in site/src/rules.
 - They're about calculations that finish, and don't say that one never panics.
 - They don't cover what's drawn, or that the page gives the calculations the open project, with its
   own comparison and grid.
-- They don't cover how a name, a date, dollars or points are written out, as in "Apr 10, 2027".
+- They don't cover how a name, a date or an amount is written out, as in "Apr 10, 2027".
 
 ### Checked as it runs
 
@@ -101,7 +110,10 @@ within their limits. That's checked whenever they're changed or loaded.
 
 - The recommendation's other sentences: its summary, its lead over second place, the route that
   comes closest, and its assumptions. Also what the second and later tied desks would do, that no
-  other desk is named, and that two routes of one name are told apart.
+  other desk is named, and that two routes of one name are told apart. In the round 6 sentence, the
+  order of the desks and that it names no others.
+- That a score's parts still add up to it as they're written, which is tried on generated scores.
+- The amount that a day's worth starts at, and that older saved projects open with it.
 - Which reviews are marked as on the longest chain.
 - How cost and risk are split among the lines of their sums.
 - The city's four routes, the samples, the limit of six routes, editing, saving and undo. That
@@ -116,12 +128,8 @@ within their limits. That's checked whenever they're changed or loaded.
   and the day itself is on time.
 - A desk's rounds apply to each of its reviews, so a route that goes there twice is corrected twice.
 - Cost is all the fees. Risk is the redesign exposure at filing, plus what each round adds.
-- A part of a score is its points on offer × the best figure ÷ the route's figure, rounded down.
-  Only routes that are on time set the best figure, unless none is. So scores are relative: they
-  move when a rival changes or drops out, and against a best figure of zero, any other earns nothing.
-  A figure that matches the best, or a late route's that beats it, earns just what's on offer.
-- Weights that are all zero count equally. A tie goes to the earlier approval, then the earlier
-  groundbreaking, the lower cost, the lower risk, and last the column further left.
+- A tie goes to the earlier approval, then the earlier groundbreaking, the lower cost, the lower
+  risk, and last the column further left.
 - The grid changes one desk at a time, up to round 6. The recommendation also tries every desk
   slipping together, each as far as round 6. Other combinations aren't searched, so pick them in
   the grid.
