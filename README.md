@@ -41,12 +41,33 @@ as 5. A day is worth whole dollars, from 0 to 1,000,000. Until you change it, th
 million of the project's size, including in projects that were saved before there was such an amount.
 Each part comes to whole cents, so nothing is rounded. Whole dollars are shown without cents.
 
+## The stress test
+
+The grid tries one desk at a time, and the stress test tries every mix. **Further rounds** runs from
+1 to 6. It starts at 2, including in projects that were saved before there was such a number.
+
+- **A mix** adds up to that many rounds in all to the picked ones, among the desks in use, and takes
+  none past round 6. Adding nothing is a mix too. Each counts once, so these are counts, not odds.
+- **The smallest mix** adds the fewest rounds. A tie goes to the most added at the grid's first desk,
+  then its second, and so on. Press a mix that the panel names to pick its rounds, as one step.
+- **For each route,** the panel has the mixes that it wins and is late in, its smallest late mix
+  unless it's late now, and its worst dates and score. Each worst figure may be from a different mix.
+- **Stays on time** is one round fewer than the smallest late mix adds, or "2+ more" if no mix of 2
+  further rounds is late. It never promises more than every desk in use has left. Where it would, it
+  gives that number, as "1+ more", or "not checked" for none.
+- **A hidden tipping point** is the smallest mix that unseats the winner, although the grid's cell for
+  each of its desks, at that round, keeps the winner.
+- **The safest route** is late in the fewest mixes, and a tie goes by the ranking.
+
+When there's a winner, the recommendation gives its counts, any hidden tipping point, and the safest
+route if that's another, with how much more it scores at the picked rounds.
+
 ## Limits
 
 - **There's no export.** Projects are only in this browser. If any part of what's saved can't be
   read, none of it is shown. It's kept in the browser's storage, but the page can't get it out.
 - **Nothing looks past round 6.** When there's a winner and a desk in use is picked at round 6, the
-  tipping point says so.
+  tipping point says so. The stress test says so when one has fewer rounds left than Further rounds.
 
 ## The rules that it keeps
 
@@ -131,8 +152,8 @@ within their limits. That's checked whenever they're changed or loaded.
 - A tie goes to the earlier approval, then the earlier groundbreaking, the lower cost, the lower
   risk, and last the column further left.
 - The grid changes one desk at a time, up to round 6. The recommendation also tries every desk
-  slipping together, each as far as round 6. Other combinations aren't searched, so pick them in
-  the grid.
+  slipping together, each as far as round 6. Other combinations are searched only as far as Further
+  rounds, so pick a larger one in the grid.
 - If two routes have the same name, the recommendation gives every route's letter too.
 - A review is on the longest chain if a day more in it would delay final approval.
 - In an amount, a comma may stand only between thousands.
