@@ -19,6 +19,10 @@ pub Milestone is Json
 
 pub type Routes = List<Route> where it.size >= 1
 
+pub const max_further_rounds = 6
+
+pub type FurtherRounds = Int where 1 <= it <= max_further_rounds
+
 pub data Project {
   key id: Int,
   name: Text,
@@ -32,6 +36,8 @@ pub data Project {
   // It's none until she changes it, so read it by `day_worth`.
   typed_day_worth: DayWorth? = none,
   rounds: Rounds = Rounds(),
+  // The most that the stress test adds to `rounds`, over all the desks.
+  further_rounds: FurtherRounds = 2,
   routes: Routes,
 }
 

@@ -1,0 +1,65 @@
+// The ways that further correction rounds can fall among the desks. A mix is kept as the rounds
+// that picking it would give.
+import ./city { Desk }
+import ./project { Project }
+import ./rounds { Rounds, max_rounds }
+
+// The claims' own count of the rounds that a mix adds. It mustn't call `Rounds.total`.
+pub spec fn added(picked: Rounds, mix: Rounds) -> Int {
+  Desk.all.sum(desk => mix.at(desk) - picked.at(desk))
+}
+
+// No `Rounds` has a desk past round 6, so that needs no saying here.
+pub spec fn is_mix(project: Project, mix: Rounds) -> Bool {
+  project.rounds.is_at_most(mix)
+    and added(project.rounds, mix) <= project.further_rounds
+    and every desk: Desk {
+      project.goes_to(desk) or mix.at(desk) == project.rounds.at(desk)
+    }
+}
+
+// At the first desk where the two differ, this one has more rounds.
+spec fn wins_tie(mix: Rounds, other: Rounds) -> Bool {
+  any desk: Desk {
+    mix.at(desk) > other.at(desk) and every earlier: Desk {
+      if Int(earlier) < Int(desk) { mix.at(earlier) == other.at(earlier) }
+    }
+  }
+}
+
+pub spec fn is_smaller(picked: Rounds, mix: Rounds, other: Rounds) -> Bool {
+  (ours, theirs) = (added(picked, mix), added(picked, other))
+  ours < theirs or (ours == theirs and wins_tie(mix, other))
+}
+
+// Every mix once, from the smallest up.
+pub fn all_mixes(project: Project) -> List<Rounds> {
+  claim every mix: Rounds { result.has(mix) == is_mix(project, mix) }
+  claim every later in 0..result.size {
+    every earlier in 0..later { is_smaller(project.rounds, result[earlier], result[later]) }
+  }
+
+  desks = project.desks()
+  var mixes = List<Rounds>()
+  for count in 0..project.further_rounds + 1 { mixes.append(spreads(project.rounds, desks, count)) }
+
+  mixes
+}
+
+// Each way to add just this many rounds among the desks, starting with the most at the first.
+fn spreads(picked: Rounds, desks: [Desk], count: Int) -> List<Rounds> {
+  if count == 0 { return [picked] }
+  desk = desks.first() else return []
+  now = picked.at(desk)
+  var mixes = List<Rounds>()
+  for extra in reverse 0..min(count, max_rounds - now) + 1 {
+    mixes.append(spreads(picked.setting(desk, now + extra), desks[1..], count - extra))
+  }
+
+  mixes
+}
+
+pub fn mix_name(picked: Rounds, mix: Rounds) -> Text {
+  raised = Desk.all.filter(desk => mix.at(desk) > picked.at(desk))
+  raised.map(desk => "{desk.label} round {mix.at(desk)}").join(" + ")
+}
