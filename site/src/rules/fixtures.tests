@@ -1,9 +1,12 @@
-// A project that's small enough to work out by hand, and a way to generate routes.
+// A project that's small enough to work out by hand, and ways to generate routes and projects.
 import time { Date }
 import ./city { Desk, Dollars }
+import ./comparison { compare }
 import ./project { PlanDate, Project }
-import ./review { Review, max_reviews }
+import ./review { Review, Reviews, max_reviews }
+import ./rounds { Rounds }
 import ./route { Fee, Letter, Route }
+import ./samples { sample_projects }
 import ./score { Weights }
 
 pub fn date(text: Str) -> PlanDate { Date.parse(text) else panic("{text} isn't a date") }
@@ -109,6 +112,32 @@ pub fn thirty_day_route(letter: Letter, fees: Dollars, exposure: Dollars) -> Rou
   }
 }
 
+// It takes 10 days, and 10 more for each round.
+pub fn ten_day_review(desk: Desk, waits_on: List<Desk> = []) -> Review {
+  Review {
+    id: Int(desk),
+    name: "",
+    desk,
+    first_days: 10,
+    round_days: 10,
+    waits_on: waits_on.map(other => Int(other)),
+  }
+}
+
+pub fn one_route_project(reviews: Reviews, deadline: Str) -> Project {
+  Project {
+    id: 1,
+    name: "Depot",
+    filed_on: date("2027-03-01"),
+    deadline: date(deadline),
+    routes: [Route { letter: :a, name: "Only", fees: [], exposure: 0, reviews }],
+  }
+}
+
+pub fn zoning_then_fire(deadline: Str) -> Project {
+  one_route_project([ten_day_review(:zoning), ten_day_review(:fire, waits_on: [:zoning])], deadline)
+}
+
 // Generated ids rarely match, so each bit of `waits` makes the review wait on one of the eight
 // before it.
 pub data Sketch {
@@ -138,4 +167,22 @@ pub fn sketched_route(first: Sketch, rest: [Sketch]) -> Route {
   }
 
   Route { ..steady(), reviews }
+}
+
+// A sample with other rounds and weights. Any deadline is soon after its quickest route ends.
+pub data Variation { sample: u8, rounds: Rounds, weights: Weights, spare_days: u8? }
+
+pub fn Variation.project(self) -> Project {
+  sample = sample_projects(date("2027-03-01"))[@sample % 4]
+  quickest = compare(Project { ..sample, deadline: none }, @rounds).best.approval
+  var project = Project {
+    ..sample,
+    rounds: @rounds,
+    weights: @weights,
+    deadline: none,
+    deadline_for: :approval,
+  }
+
+  if @spare_days is some(spare) { project.deadline = sample.date_of(quickest + spare % 50) }
+  project
 }

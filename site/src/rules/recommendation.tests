@@ -1,7 +1,6 @@
-import ./fixtures { date, depot, steady, thirty_day_route, three_way_depot }
+import ./fixtures { Variation, date, depot, steady, thirty_day_route, three_way_depot }
 import ./review { Review }
 import ./route { Route }
-import ./samples { sample_projects }
 import ./score { Weights }
 import ./tipping { tipping_grid }
 
@@ -164,24 +163,6 @@ test "a tied round that sinks every route isn't passed off as a change of winner
     "Structural round 2 would hand the lead to Steady."
       + " Landmarks round 1 would leave no route that meets the deadline."
   )
-}
-
-// A sample with other rounds and weights. Any deadline is soon after its quickest route ends.
-data Variation { sample: u8, rounds: Rounds, weights: Weights, spare_days: u8? }
-
-fn Variation.project(self) -> Project {
-  sample = sample_projects(date("2027-03-01"))[@sample % 4]
-  quickest = compare(Project { ..sample, deadline: none }, @rounds).best.approval
-  var project = Project {
-    ..sample,
-    rounds: @rounds,
-    weights: @weights,
-    deadline: none,
-    deadline_for: :approval,
-  }
-
-  if @spare_days is some(spare) { project.deadline = sample.date_of(quickest + spare % 50) }
-  project
 }
 
 test "just the nearest tips are named, and each says whether it leaves a route on time" (

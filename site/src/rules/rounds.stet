@@ -18,6 +18,8 @@ pub fn Rounds.new() -> Rounds {
 
 pub fn Rounds.at(self, desk: Desk) -> RoundCount { @counts[Int(desk)] }
 
+pub fn Rounds.total(self) -> Int { Desk.all.sum(desk => @at(desk)) }
+
 pub fn Rounds.setting(self, desk: Desk, count: RoundCount) -> Rounds {
   claim result.at(desk) == count
   claim every other: Desk { other == desk or result.at(other) == @at(other) }

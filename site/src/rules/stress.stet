@@ -1,0 +1,98 @@
+// Tries every route against every mix of further rounds.
+import ./comparison { Comparison, compare }
+import ./mixes { all_mixes }
+import ./project { Project }
+import ./rounds { Rounds, max_rounds }
+import ./score { Money }
+import ./tipping { DeskRow }
+
+data Trial { mix: Rounds, comparison: Comparison }
+
+// How many more rounds a route stays on time for, wherever they fall. After `exactly`, one more can
+// make it late. After `at_least`, not every way that one more could fall has been tried.
+pub type Leeway = no_deadline | late_now | exactly(Int) | at_least(Int)
+
+// The worst dates are days from filing. Each worst figure may come from a different mix.
+pub data RouteStress {
+  wins: Int,
+  late: Int,
+  leeway: Leeway,
+  smallest_late: Rounds?,
+  worst_groundbreaking: Int,
+  worst_approval: Int,
+  worst_score: Money,
+}
+
+pub data StressTest {
+  mixes: Int,
+  // The mixes that leave no route on time.
+  dead_ends: Int,
+  routes: List<RouteStress>,
+  hidden_tip: Rounds?,
+  // Whether any mix was left out for taking a desk past its last round.
+  is_cut_short: Bool,
+}
+
+pub fn StressTest.new(project: Project, grid: [DeskRow]) -> StressTest {
+  trials = all_mixes(project).map(mix => Trial { mix, comparison: compare(project, mix) })
+  StressTest {
+    mixes: trials.size,
+    dead_ends: trials.count(trial => trial.comparison.winner is none),
+    routes: List.filled_by(project.routes.size, at => RouteStress(project, trials, at)),
+    hidden_tip: hidden_tip(project, trials, grid),
+    is_cut_short: rounds_left(project) < project.further_rounds,
+  }
+}
+
+fn RouteStress.new(project: Project, trials: [Trial], position: Size) -> RouteStress {
+  outcomes = trials.map(trial => trial.comparison.outcomes[position])
+  first_late = outcomes.find_where(outcome => outcome.forecast.is_late()).map(at => trials[at].mix)
+  RouteStress {
+    wins: trials.count(trial => trial.comparison.winner == position),
+    late: outcomes.count(outcome => outcome.forecast.is_late()),
+    leeway: leeway(project, first_late),
+    smallest_late: if first_late == project.rounds { none } else { first_late },
+    worst_groundbreaking: worst(outcomes.map(outcome => outcome.forecast.figures.groundbreaking)),
+    worst_approval: worst(outcomes.map(outcome => outcome.forecast.figures.approval)),
+    worst_score: worst(outcomes.map(outcome => outcome.score.total)),
+  }
+}
+
+fn worst<T: Ordered + Copy + Owned>(figures: [T]) -> T {
+  figures.max() else panic("adding nothing is always a mix")
+}
+
+// The further rounds that every desk in use has room for.
+fn rounds_left(project: Project) -> Int {
+  project.desks().map(desk => max_rounds - project.rounds.at(desk)).min()
+    else panic("a project has a route, and a route has a review")
+}
+
+fn leeway(project: Project, first_late: Rounds?) -> Leeway {
+  if project.deadline is none { return :no_deadline }
+  left = rounds_left(project)
+  mix = first_late else return :at_least(min(project.further_rounds, left))
+  if mix == project.rounds { return :late_now }
+  survived = mix.total() - project.rounds.total() - 1
+  if survived <= left { :exactly(survived) } else { :at_least(left) }
+}
+
+pub fn Leeway.label(self) -> Text {
+  match self {
+    :no_deadline => "–"
+    :late_now => "late now"
+    :exactly(0) => "no more"
+    :exactly(count) => "{count} more"
+    :at_least(0) => "not checked"
+    :at_least(count) => "{count}+ more"
+  }
+}
+
+// A desk that the mix doesn't raise is on its picked cell, which always keeps the winner.
+fn hidden_tip(project: Project, trials: [Trial], grid: [DeskRow]) -> Rounds? {
+  leader = try compare(project, project.rounds).winner
+  trials.first_where(
+    trial => trial.comparison.winner != leader
+      and grid.all(row => row.winners[trial.mix.at(row.desk)] == leader)
+  )?.mix
+}
