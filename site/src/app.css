@@ -40,7 +40,7 @@ main {
 @media (width < 900px) {
   main { padding-inline: 8px }
   .controls, .results { display: contents }
-  .controls > :global(:last-child), .results > :global(:last-child) { order: 1 }
+  .controls > :global(:last-child), .results > :global(:nth-last-child(-n + 2)) { order: 1 }
   .top-bar { justify-content: space-between }
   .tools { margin-left: -10px }
   .project-tabs { flex-basis: 100%; order: 1 }

@@ -12,6 +12,7 @@ import ./views/project_menu { ProjectMenu }
 import ./views/ranking { Ranking }
 import ./views/rounds_grid { RoundsGrid }
 import ./views/routes { Routes }
+import ./views/stress { StressPanel }
 import ./views/verdict { Verdict }
 import ./views/weights { WeightSliders }
 import ./workspace
@@ -45,7 +46,7 @@ view Page() {
         }
         <ProjectHeader/>
         <div class="controls"><RoundsGrid/><WeightSliders/></div>
-        <div class="results"><Verdict/><Ranking/><Routes/></div>
+        <div class="results"><Verdict/><Ranking/><StressPanel/><Routes/></div>
       </main>
     </tabs.Panel>
     <dialog.ConfirmDialog/>

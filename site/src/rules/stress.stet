@@ -6,6 +6,8 @@ import ./rounds { Rounds, max_rounds }
 import ./score { Money }
 import ./tipping { DeskRow }
 
+pub const unchecked_mixes = "Mixes past round {max_rounds} aren't checked."
+
 data Trial { mix: Rounds, comparison: Comparison }
 
 // How many more rounds a route stays on time for, wherever they fall. After `exactly`, one more can

@@ -12,6 +12,10 @@ pub fn days(count: Int) -> Text { count.with_noun("day", "days") }
 
 pub fn rounds(count: Int) -> Text { count.with_noun("round", "rounds") }
 
+pub fn more_rounds(count: Int) -> Text { count.with_noun("more round", "more rounds") }
+
+pub fn mixes(count: Int) -> Text { count.with_noun("mix", "mixes") }
+
 pub fn figure(measure: Measure, amount: Int) -> Text {
   if measure is :cost | :risk { dollars(amount) } else { days(amount) }
 }

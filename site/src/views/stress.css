@@ -1,0 +1,30 @@
+section { outline: 0 }
+label { display: flex; align-items: center; gap: 8px }
+select { width: auto }
+.name { display: flex; align-items: center; gap: 8px; min-width: 112px }
+.name, .hidden-tip { overflow-wrap: anywhere }
+.mix { height: auto; text-align: start }
+
+/* Headings, names and mixes wrap, so that no figure has to. */
+.stress-table { background: none; --row-background: transparent }
+.stress-table :global(:is(th, td)) { font-size: 13px }
+.stress-table :global(thead :is(th, th *)), .name, .mix { white-space: normal }
+.stress-table :global(thead th) { background: none; vertical-align: bottom }
+
+/* At 48rem, data_table turns its rows into cards. They sit two abreast where they fit. */
+@container (width <= 48rem) {
+  .stress-table :global(tbody) {
+    display: grid;
+    grid-template-columns: repeat(auto-fit, minmax(min(290px, 100%), 1fr));
+    column-gap: 20px;
+  }
+
+  .stress-table :global(tbody tr) { align-content: start }
+  .stress-table :global(td:not(:first-child)) { padding-left: 140px }
+  .stress-table :global(td:not(:first-child)::before) { width: 140px; margin-left: -140px }
+}
+
+@container (width > 48rem) {
+  .stress-table :global(tr > :not(:first-child)) { padding-left: 6px }
+  .mix { justify-content: start; min-width: 136px }
+}
