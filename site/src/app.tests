@@ -11,6 +11,7 @@ import ./rules/rounds { RoundCount }
 import ./rules/route { Letter, Route }
 import ./rules/samples { sample_projects }
 import ./rules/score { DayWorth, Measure, Weight }
+import ./rules/stress as stress_rules { StressTest }
 import ./rules/tipping { tipping_grid }
 import ./rules/wording { long_date }
 
@@ -213,7 +214,9 @@ fn expect_grid_shown(tab: BrowserTab, project: Project) {
 }
 
 fn expect_advice_copied(tab: BrowserTab, project: Project) {
-  advice = Recommendation(project, compare(project, project.rounds), tipping_grid(project))
+  grid = tipping_grid(project)
+  advice =
+    Recommendation(project, compare(project, project.rounds), grid, StressTest(project, grid))
   tab.click("Copy recommendation")
   expect tab.copied() == advice.message(project)
   expect tab.texts(css(".verdict .letter")).join("")

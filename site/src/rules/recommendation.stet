@@ -1,8 +1,10 @@
 // Puts a comparison into the few sentences that the expediter sends to the developer.
 import ./city { Desk }
 import ./comparison { Comparison, compare, misses_deadline }
+import ./mixes { mix_name }
 import ./project { Project }
 import ./rounds { RoundCount, Rounds, max_rounds }
+import ./stress { StressTest, unchecked_mixes }
 import ./tipping {
   Cut, DeskRow, is_nearest_tip, is_true_grid, nearest_tips, no_desk_tips,
   no_nearest_tip_is_left_out, smallest_cut, the_nearest_tips_are_the_projects, tip_at_every_desk,
@@ -12,12 +14,20 @@ import ./wording { dollars, long_date, margin, money }
 
 type Tip = (Desk, RoundCount)
 
-pub data Recommendation { headline: Text, summary: Text, tipping_point: Text, assumptions: Text }
+pub data Recommendation {
+  headline: Text,
+  summary: Text,
+  tipping_point: Text,
+  // It's none when there's no winner.
+  stress_test: Text? = none,
+  assumptions: Text,
+}
 
 pub fn Recommendation.new(
   project: Project,
   comparison: Comparison,
   grid: [DeskRow],
+  stress_test: StressTest,
 ) -> Recommendation {
   spec is_current = comparison == compare(project, project.rounds) and is_true_grid(project, grid)
   claim if is_current and winner_now(project) is some(leader) {
@@ -55,6 +65,7 @@ pub fn Recommendation.new(
     tipping_point: one_desk_tip(project, winner, grid)
       + every_desk_tip(project, winner)
       + unchecked_rounds(project),
+    stress_test: stress_paragraph(project, comparison, winner, stress_test),
     assumptions: assumptions(project),
   }
 }
@@ -64,7 +75,8 @@ pub fn Recommendation.message(self, project: Project) -> Text {
   claim result.contains("Tipping point: {@tipping_point}")
 
   heading = "{project.title()}: {@headline}."
-  "{heading}\n\n{@summary}\n\nTipping point: {@tipping_point}\n\n{@assumptions}"
+  stressed = @stress_test.map(text => "\n\nStress test: {text}") else ""
+  "{heading}\n\n{@summary}\n\nTipping point: {@tipping_point}{stressed}\n\n{@assumptions}"
 }
 
 fn summary(project: Project, comparison: Comparison, winner: Size) -> Text {
@@ -248,6 +260,43 @@ fn consequence(project: Project, leader: Size, rounds: Rounds) -> Text {
   } else {
     handover
   }
+}
+
+fn stress_paragraph(
+  project: Project,
+  comparison: Comparison,
+  winner: Size,
+  found: StressTest,
+) -> Text {
+  winners_record(project, winner, found)
+    + hidden_tip_sentence(project, winner, found)
+    + safest_sentence(project, comparison, winner, found)
+    + if found.is_cut_short { " {unchecked_mixes}" } else { "" }
+}
+
+fn winners_record(project: Project, winner: Size, found: StressTest) -> Text {
+  record = found.routes[winner]
+  late = if project.deadline is none { "" } else { " and is late in {record.late.with_commas()}" }
+  "With up to {wording.more_rounds(project.further_rounds)}, it wins {record.wins.with_commas()}"
+    + " of {wording.mixes(found.mixes)}{late}."
+}
+
+fn hidden_tip_sentence(project: Project, winner: Size, found: StressTest) -> Text {
+  mix = found.hidden_tip else return ""
+  " {mix_name(project.rounds, mix)} would together {consequence(project, winner, mix)}."
+}
+
+fn safest_sentence(
+  project: Project,
+  comparison: Comparison,
+  winner: Size,
+  found: StressTest,
+) -> Text {
+  safest = found.safest(comparison)
+  if safest == winner { return "" }
+  gap = comparison.outcomes[safest].score.total - comparison.outcomes[winner].score.total
+  " {project.route_name(safest)} is safest: late in {found.routes[safest].late.with_commas()},"
+    + " for {money(gap)} more in weighted cost."
 }
 
 fn nearest_miss(project: Project, comparison: Comparison) -> Text {

@@ -1,11 +1,16 @@
-import ./fixtures { Variation, date, depot, steady, thirty_day_route, three_way_depot }
+import ./fixtures {
+  Variation, date, depot, one_route_project, steady, ten_day_review, thirty_day_route,
+  three_way_depot, zoning_then_fire,
+}
 import ./review { Review }
 import ./route { Route }
+import ./samples { sample_projects }
 import ./score { Weights }
 import ./tipping { tipping_grid }
 
 fn advise(project: Project) -> Recommendation {
-  Recommendation(project, compare(project, project.rounds), tipping_grid(project))
+  grid = tipping_grid(project)
+  Recommendation(project, compare(project, project.rounds), grid, StressTest(project, grid))
 }
 
 test "desks that tie for the nearest tipping point are all named" {
@@ -69,6 +74,7 @@ test "the lead is over second place, and a deadline for groundbreaking is called
       + " It leads Middling by $20,000 in weighted cost.",
     tipping_point: "Structural round 1 would hand the lead to Middling."
       + " Adding 1 round at every desk would hand the lead to Middling.",
+    stress_test: "With up to 2 more rounds, it wins 6 of 10 mixes and is late in 0.",
     assumptions: "Assumes filing on Mar 1, 2027, and no correction rounds."
       + " Groundbreaking is due by Jun 1, 2027. A day is valued at $1,000.",
   }
@@ -215,6 +221,43 @@ test "whatever the routes are called, each has one name of its own in every sent
 
   expect late.summary.starts_with("{advice.headline} comes closest")
   expect late.tipping_point.ends_with("put {advice.headline} on time.")
+}
+
+fn stress_of_sample(at: Int, further_rounds: Int) -> Text {
+  project = Project { ..sample_projects(date("2027-03-01"))[at], further_rounds }
+  advise(project).stress_test else panic("each sample has a winner")
+}
+
+test "the stress test says just what applies to each sample" {
+  expect stress_of_sample(1, 2)
+    == "With up to 2 more rounds, it wins 24 of 28 mixes and is late in 0."
+  expect stress_of_sample(3, 1) == "With up to 1 more round, it wins 6 of 7 mixes."
+  expect stress_of_sample(2, 3)
+    .ends_with("Foundation first is safest: late in 10, for $256,233.60 more in weighted cost.")
+  expect stress_of_sample(2, 6)
+    .starts_with("With up to 6 more rounds, it wins 396 of 1,714 mixes and is late in 1,303.")
+  expect stress_of_sample(2, 6).ends_with("weighted cost. Mixes past round 6 aren't checked.")
+}
+
+test "a hidden tipping point may leave no route on time" {
+  expect advise(zoning_then_fire("2027-04-09")).stress_test
+    == "With up to 2 more rounds, it wins 3 of 6 mixes and is late in 3."
+      + " Zoning round 1 + Fire round 1 would together leave no route that meets the deadline."
+  expect advise(zoning_then_fire("2027-03-20")).stress_test is none
+}
+
+test "on round 6, the only mix adds nothing" {
+  project = one_route_project([ten_day_review(:fire)], "2027-05-10")
+  expect advise(Project { ..project, rounds: Rounds().setting(:fire, 6) }).stress_test
+    == "With up to 2 more rounds, it wins 1 of 1 mix and is late in 0."
+      + " Mixes past round 6 aren't checked."
+}
+
+test "a tie for safest goes by the ranking, and not by the columns" {
+  var project = zoning_then_fire("2027-04-09")
+  project.routes += [thirty_day_route(:b, 900, 0), thirty_day_route(:c, 500, 0)]
+  expect advise(project).stress_test is some(text)
+    and text.ends_with(" Route C is safest: late in 0, for $20,500 more in weighted cost.")
 }
 
 // The claims say nothing about a calculation that panics.

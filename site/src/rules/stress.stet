@@ -98,3 +98,9 @@ fn hidden_tip(project: Project, trials: [Trial], grid: [DeskRow]) -> Rounds? {
       and grid.all(row => row.winners[trial.mix.at(row.desk)] == leader)
   )?.mix
 }
+
+// The route that's late in the fewest mixes. A tie goes by the ranking.
+pub fn StressTest.safest(self, comparison: Comparison) -> Size {
+  comparison.ranking().min_by(position => @routes[position].late)
+    else panic("a project has a route")
+}

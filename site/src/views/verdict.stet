@@ -5,7 +5,8 @@ import ../workspace
 import ./marks { LetterMark }
 
 pub view Verdict() {
-  live advice = Recommendation(workspace.project, workspace.comparison, workspace.grid)
+  live advice =
+    Recommendation(workspace.project, workspace.comparison, workspace.grid, workspace.stress_test)
   live winner = workspace.route_at(workspace.comparison.winner)
 
   action copy_advice() {
@@ -38,6 +39,9 @@ pub view Verdict() {
     </div>
     <p>{@advice.summary}</p>
     <p class="tipping-point"><strong>"Tipping point: "</strong>{@advice.tipping_point}</p>
+    if @advice.stress_test is some(text) {
+      <p class="stress-test"><strong>"Stress test: "</strong>{text}</p>
+    }
     <p class="hint">{@advice.assumptions}</p>
   </section>
 }

@@ -1,4 +1,4 @@
-import test_tabs { css }
+import test_tabs { css, open_tab }
 import ../helpers { open_project }
 import ../rules/fixtures { date, depot }
 import ../rules/project { Project }
@@ -18,6 +18,7 @@ test "the copied recommendation names the winner and its tipping point" {
       + " fees and $5,000 of redesign exposure. It leads Steady by $10,000 in weighted cost.\n\n"
       + "Tipping point: Structural round 2 would hand the lead to Steady."
       + " Adding 1 round at every desk would hand the lead to Steady.\n\n"
+      + "Stress test: With up to 2 more rounds, it wins 6 of 10 mixes.\n\n"
       + "Assumes filing on Mar 1, 2027, and only these correction rounds: Structural 1."
       + " A day is valued at $1,000."
 }
@@ -51,4 +52,18 @@ test "a desk on round 6 with no days to spare isn't passed off as safe" {
   expect (tab.copied() else "").contains("\n{warned}\n")
   tab.click("Fire, 5 rounds")
   expect tab.texts(css(".tipping-point")) == [no_tip]
+}
+
+test "the stress test follows the tipping point, for as long as there's a winner" {
+  paragraph = "Stress test: With up to 2 more rounds, it wins 12 of 28 mixes and is late in 16."
+    + " Fire round 2 + Building round 2 would together push it past the deadline and hand the lead"
+    + " to Outside review. Outside review is safest: late in 0, for $125,040 more in weighted cost."
+  tab = open_tab("/")
+  expect tab.texts(css(".tipping-point + .stress-test")) == [paragraph]
+  tab.click("Copy recommendation")
+  expect (tab.copied() else "").contains("\n\n{paragraph}\n\n")
+  tab.click("Zoning, 6 rounds")
+  tab.click("Copy recommendation")
+  expect tab.count(css(".stress-test")) == 0
+  expect tab.copied() is some(text) and not text.contains("Stress test")
 }
