@@ -11,7 +11,7 @@ import ./rules/rounds { RoundCount }
 import ./rules/route { Letter, Route }
 import ./rules/samples { sample_projects }
 import ./rules/score { DayWorth, Measure, Weight }
-import ./rules/stress as stress_rules { StressTest }
+import ./rules/stress as stress_rules { StressTest, run_trials }
 import ./rules/tipping { tipping_grid }
 import ./rules/wording { long_date }
 
@@ -107,6 +107,8 @@ test "the largest project, filed on the last day, still has dates and scores" {
 
   routes = Letter.all.map(letter => Route { ..steady(), letter, reviews })
   tab = open_project(Project { ..depot(), filed_on: date("2199-12-31"), routes })
+  tab.type("Further rounds", "6")
+  expect tab.texts(css(".mix-count b")) == ["1,716 mixes"]
   for _ in 0..6 { tab.click("One more at every desk") }
   expect tab.texts(css(".route-f .figures dd"))[2] == "best 209,790 days"
   enter(tab, "A day is worth", "1,000,000")
@@ -215,8 +217,12 @@ fn expect_grid_shown(tab: BrowserTab, project: Project) {
 
 fn expect_advice_copied(tab: BrowserTab, project: Project) {
   grid = tipping_grid(project)
-  advice =
-    Recommendation(project, compare(project, project.rounds), grid, StressTest(project, grid))
+  advice = Recommendation(
+    project,
+    compare(project, project.rounds),
+    grid,
+    StressTest(project, grid, run_trials(project)),
+  )
   tab.click("Copy recommendation")
   expect tab.copied() == advice.message(project)
   expect tab.texts(css(".verdict .letter")).join("")

@@ -12,7 +12,7 @@ import ./rules/rounds { RoundCount, Rounds }
 import ./rules/route { Route }
 import ./rules/samples { sample_projects }
 import ./rules/score { Measure, Weight }
-import ./rules/stress { StressTest }
+import ./rules/stress { StressTest, run_trials }
 import ./rules/tipping { tipping_grid }
 
 pub data Workspace { projects: List<Project> } where projects.size >= 1
@@ -48,8 +48,12 @@ pub live project = @projects.first_where(one => one.id == @open_id.value) else @
 pub live comparison = compare(@project, @project.rounds)
 pub live ranking = @comparison.ranking()
 pub live grid = tipping_grid(@project)
-pub live stress_test = StressTest(@project, @grid)
 pub live axis = Axis(@project, @comparison)
+
+// `unweighted` stays the same while a slider moves, so the trials aren't run again.
+live unweighted = @project.without_weights()
+live trials = run_trials(@unweighted)
+pub live stress_test = StressTest(@project, @grid, @trials)
 
 // A device whose clock is far out still gets a page, on which the date can be put right.
 pub fn today() -> PlanDate {

@@ -24,7 +24,7 @@ pub spec fn misses_deadline(project: Project, route: Route, rounds: Rounds) -> B
   project.filed_on.day_number() + day > deadline.day_number()
 }
 
-fn Forecast.new(project: Project, route: Route, rounds: Rounds) -> Forecast {
+pub fn Forecast.new(project: Project, route: Route, rounds: Rounds) -> Forecast {
   claim result.is_late() == misses_deadline(project, route, rounds)
   claim result.schedule == Schedule(route.reviews, rounds)
   claim result.figures.groundbreaking == result.schedule.groundbreaking
@@ -78,16 +78,8 @@ pub spec fn Comparison.ranks_ahead(self, first: Size, second: Size) -> Bool {
 }
 
 // The least of these ranks first. Equal scores go to the earlier approval, and so on down.
-fn Outcome.rank_key(self) -> (Bool, Money, Int, Int, Int, Int) {
-  figures = @forecast.figures
-  (
-    @forecast.is_late(),
-    @score.total,
-    figures.approval,
-    figures.groundbreaking,
-    figures.cost,
-    figures.risk,
-  )
+fn Forecast.rank_key(self, total: Money) -> (Bool, Money, Int, Int, Int, Int) {
+  (@is_late(), total, @figures.approval, @figures.groundbreaking, @figures.cost, @figures.risk)
 }
 
 // A route that can't win doesn't set the bar for those that can.
@@ -183,26 +175,31 @@ pub fn compare(project: Project, rounds: Rounds) -> Comparison {
     score: Score(forecast.figures, project.weights, project.day_worth()),
   })
 
-  Comparison { winner: pick_winner(outcomes), outcomes, best }
+  winner = pick_winner(forecasts, outcomes.map(outcome => outcome.score.total))
+  Comparison { winner, outcomes, best }
 }
 
-fn pick_winner(outcomes: [Outcome]) -> Size? {
-  claim (result is none) == every outcome in outcomes { outcome.forecast.is_late() }
+// `totals` has each forecast's score.
+pub fn pick_winner(forecasts: [Forecast], totals: [Money]) -> Size? {
+  require totals.size == forecasts.size
+  claim (result is none) == every forecast in forecasts { forecast.is_late() }
   claim if result is some(winner) {
-    winner < outcomes.size and not outcomes[winner].forecast.is_late() and every other in outcomes {
-      other.forecast.is_late() or other.score.total >= outcomes[winner].score.total
-    }
+    winner < forecasts.size
+      and not forecasts[winner].is_late()
+      and every at, other in forecasts { other.is_late() or totals[at] >= totals[winner] }
   }
 
   claim if result is some(winner) {
-    every other in outcomes { outcomes[winner].rank_key() <= other.rank_key() }
-      and every left in 0..winner { outcomes[winner].rank_key() < outcomes[left].rank_key() }
+    key = forecasts[winner].rank_key(totals[winner])
+    every at, other in forecasts { key <= other.rank_key(totals[at]) }
+      and every left in 0..winner { key < forecasts[left].rank_key(totals[left]) }
   }
 
   var leader: Size? = none
-  for at, outcome in outcomes {
-    if outcome.forecast.is_late() { continue }
-    if leader is some(held) and outcomes[held].rank_key() <= outcome.rank_key() { continue }
+  for at, forecast in forecasts {
+    if forecast.is_late() { continue }
+    key = forecast.rank_key(totals[at])
+    if leader is some(held) and forecasts[held].rank_key(totals[held]) <= key { continue }
     leader = at
   }
 
@@ -218,7 +215,9 @@ pub fn Comparison.ranking(self) -> List<Size> {
     every higher in 0..lower { @ranks_ahead(result[higher], result[lower]) }
   }
 
-  List.filled_by(@outcomes.size, at => Size(at)).sorted_by(at => @outcomes[at].rank_key())
+  List
+    .filled_by(@outcomes.size, at => Size(at))
+    .sorted_by(at => @outcomes[at].forecast.rank_key(@outcomes[at].score.total))
 }
 
 pub proof fn the_winner_heads_the_ranking(project: Project, rounds: Rounds) {

@@ -55,6 +55,10 @@ pub fn Project.set_day_worth(edit self, worth: DayWorth) {
   if worth != @day_worth() { @typed_day_worth = worth }
 }
 
+pub fn Project.without_weights(self) -> Project {
+  Project { ..self, weights: Weights { cost: 0, groundbreaking: 0, approval: 0, risk: 0 } }
+}
+
 // The deadline, counted from the filing date. It's negative if the deadline comes first.
 pub fn Project.deadline_day(self) -> Int? {
   Int((try @deadline).day_number()) - @filed_on.day_number()

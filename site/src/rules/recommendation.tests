@@ -6,11 +6,17 @@ import ./review { Review }
 import ./route { Route }
 import ./samples { sample_projects }
 import ./score { Weights }
+import ./stress { run_trials }
 import ./tipping { tipping_grid }
 
 fn advise(project: Project) -> Recommendation {
   grid = tipping_grid(project)
-  Recommendation(project, compare(project, project.rounds), grid, StressTest(project, grid))
+  Recommendation(
+    project,
+    compare(project, project.rounds),
+    grid,
+    StressTest(project, grid, run_trials(project)),
+  )
 }
 
 test "desks that tie for the nearest tipping point are all named" {

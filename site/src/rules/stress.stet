@@ -1,14 +1,18 @@
 // Tries every route against every mix of further rounds.
-import ./comparison { Comparison, compare }
+import ./comparison { Comparison, Forecast, compare, pick_winner }
 import ./mixes { all_mixes }
 import ./project { Project }
 import ./rounds { Rounds, max_rounds }
-import ./score { Money }
+import ./score { Money, Score }
 import ./tipping { DeskRow }
 
 pub const unchecked_mixes = "Mixes past round {max_rounds} aren't checked."
 
-data Trial { mix: Rounds, comparison: Comparison }
+// What happens to each route under one mix.
+pub data Trial { mix: Rounds, forecasts: List<Forecast> }
+
+// What the weights make of one trial.
+data Scoring { totals: List<Money>, winner: Size? }
 
 // How many more rounds a route stays on time for, wherever they fall. After `exactly`, one more can
 // make it late. After `at_least`, not every way that one more could fall has been tried.
@@ -35,28 +39,48 @@ pub data StressTest {
   is_cut_short: Bool,
 }
 
-pub fn StressTest.new(project: Project, grid: [DeskRow]) -> StressTest {
-  trials = all_mixes(project).map(mix => Trial { mix, comparison: compare(project, mix) })
+// This is the slow part, and it doesn't depend on the weights.
+pub fn run_trials(project: Project) -> List<Trial> {
+  all_mixes(project).map(mix => Trial {
+    mix,
+    forecasts: project.routes.map(route => Forecast(project, route, mix)),
+  })
+}
+
+fn Scoring.new(project: Project, trial: Trial) -> Scoring {
+  totals =
+    trial.forecasts.map(one => Score(one.figures, project.weights, project.day_worth()).total)
+  Scoring { winner: pick_winner(trial.forecasts, totals), totals }
+}
+
+pub fn StressTest.new(project: Project, grid: [DeskRow], trials: [Trial]) -> StressTest {
+  scorings = trials.map(trial => Scoring(project, trial))
   StressTest {
     mixes: trials.size,
-    dead_ends: trials.count(trial => trial.comparison.winner is none),
-    routes: List.filled_by(project.routes.size, at => RouteStress(project, trials, at)),
-    hidden_tip: hidden_tip(project, trials, grid),
+    dead_ends: scorings.count(scoring => scoring.winner is none),
+    routes: List.filled_by(project.routes.size, at => RouteStress(project, trials, scorings, at)),
+    hidden_tip: hidden_tip(project, grid, trials, scorings),
     is_cut_short: rounds_left(project) < project.further_rounds,
   }
 }
 
-fn RouteStress.new(project: Project, trials: [Trial], position: Size) -> RouteStress {
-  outcomes = trials.map(trial => trial.comparison.outcomes[position])
-  first_late = outcomes.find_where(outcome => outcome.forecast.is_late()).map(at => trials[at].mix)
+fn RouteStress.new(
+  project: Project,
+  trials: [Trial],
+  scorings: [Scoring],
+  position: Size,
+) -> RouteStress {
+  first_late = trials.first_where(trial => trial.forecasts[position].is_late())?.mix
   RouteStress {
-    wins: trials.count(trial => trial.comparison.winner == position),
-    late: outcomes.count(outcome => outcome.forecast.is_late()),
+    wins: scorings.count(scoring => scoring.winner == position),
+    late: trials.count(trial => trial.forecasts[position].is_late()),
     leeway: leeway(project, first_late),
     smallest_late: if first_late == project.rounds { none } else { first_late },
-    worst_groundbreaking: worst(outcomes.map(outcome => outcome.forecast.figures.groundbreaking)),
-    worst_approval: worst(outcomes.map(outcome => outcome.forecast.figures.approval)),
-    worst_score: worst(outcomes.map(outcome => outcome.score.total)),
+    worst_groundbreaking: worst(
+      trials.map(trial => trial.forecasts[position].figures.groundbreaking)
+    ),
+    worst_approval: worst(trials.map(trial => trial.forecasts[position].figures.approval)),
+    worst_score: worst(scorings.map(scoring => scoring.totals[position])),
   }
 }
 
@@ -91,12 +115,14 @@ pub fn Leeway.label(self) -> Text {
 }
 
 // A desk that the mix doesn't raise is on its picked cell, which always keeps the winner.
-fn hidden_tip(project: Project, trials: [Trial], grid: [DeskRow]) -> Rounds? {
+fn hidden_tip(project: Project, grid: [DeskRow], trials: [Trial], scorings: [Scoring]) -> Rounds? {
   leader = try compare(project, project.rounds).winner
-  trials.first_where(
-    trial => trial.comparison.winner != leader
-      and grid.all(row => row.winners[trial.mix.at(row.desk)] == leader)
-  )?.mix
+  for at, trial in trials {
+    if scorings[at].winner == leader { continue }
+    if grid.all(row => row.winners[trial.mix.at(row.desk)] == leader) { return trial.mix }
+  }
+
+  none
 }
 
 // The route that's late in the fewest mixes. A tie goes by the ranking.

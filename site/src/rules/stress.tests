@@ -6,7 +6,9 @@ import ./rounds { RoundCount }
 import ./samples { sample_projects }
 import ./tipping { tipping_grid }
 
-fn stress(project: Project) -> StressTest { StressTest(project, tipping_grid(project)) }
+fn stress(project: Project) -> StressTest {
+  StressTest(project, tipping_grid(project), run_trials(project.without_weights()))
+}
 
 fn sample(at: Int) -> Project { sample_projects(date("2027-03-01"))[at] }
 

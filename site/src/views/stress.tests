@@ -1,7 +1,7 @@
 import test_tabs { BrowserTab, css, open_tab }
-import ../helpers { open_project }
+import ../helpers { enter, open_project }
 import ../rules/city { Desk }
-import ../rules/fixtures { one_route_project, ten_day_review, zoning_then_fire }
+import ../rules/fixtures { depot, one_route_project, ten_day_review, zoning_then_fire }
 import ../rules/project { Project }
 import ../rules/route { Letter }
 
@@ -74,6 +74,24 @@ test "further rounds are each project's own, and are undone, redone and saved" {
   expect tab.texts(css(".mix-count b")) == ["1,714 mixes"] and column(tab, 3)[0] == "1,303"
   tab.click("Tidewater Labs")
   expect tab.value("Further rounds") == "2" and tab.count(css(".hidden-tip")) == 0
+}
+
+// Steady takes 60 days and Quick 40. The worst is two rounds: 20 more days for Steady, with $1,000
+// in rechecks, or 40 for Quick.
+test "the panel follows the weights, the fees and the routes" {
+  tab = open_project(depot())
+  expect column(tab, 2) == ["1", "9"] and column(tab, 8) == ["$160,000", "$160,000"]
+  tab.type("Final approval weight", "0")
+  tab.type("Cost weight", "5")
+  expect column(tab, 2) == ["10", "0"] and column(tab, 8) == ["$11,000", "$20,000"]
+  enter(tab, "Permit, route B", "10,750")
+  expect column(tab, 2) == ["9", "1"] and column(tab, 8) == ["$11,000", "$10,750"]
+  tab.click("More for route A")
+  tab.click("Remove this route")
+  expect tab.texts(css(".stress .letter")) == ["B"]
+
+  // Only Steady went to the fire desk, so there are fewer mixes.
+  expect row(tab, 1) == "6 | 0 | – |  | Apr 20, 2027 | May 20, 2027 | $10,750"
 }
 
 test "without a deadline, nothing is said of staying on time" {
