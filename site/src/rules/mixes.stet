@@ -41,18 +41,52 @@ pub fn all_mixes(project: Project) -> List<Rounds> {
 
   desks = project.desks()
   var mixes = List<Rounds>()
-  for count in 0..project.further_rounds + 1 { mixes.append(spreads(project.rounds, desks, count)) }
+  for count in 0..project.further_rounds + 1 {
+    invariant every mix: Rounds {
+      mixes.has(mix) == (is_mix(project, mix) and added(project.rounds, mix) < count)
+    }
+
+    invariant every later in 0..mixes.size {
+      every earlier in 0..later { is_smaller(project.rounds, mixes[earlier], mixes[later]) }
+    }
+
+    mixes.append(spreads(project.rounds, desks, count))
+  }
 
   mixes
 }
 
+spec fn is_spread(picked: Rounds, desks: [Desk], count: Int, mix: Rounds) -> Bool {
+  picked.is_at_most(mix)
+    and added(picked, mix) == count
+    and every desk: Desk { desks.has(desk) or mix.at(desk) == picked.at(desk) }
+}
+
 // Each way to add just this many rounds among the desks, starting with the most at the first.
 fn spreads(picked: Rounds, desks: [Desk], count: Int) -> List<Rounds> {
+  proved require count >= 0
+  proved require every later in 0..desks.size {
+    every earlier in 0..later { Int(desks[earlier]) < Int(desks[later]) }
+  }
+
+  claim every mix: Rounds { result.has(mix) == is_spread(picked, desks, count, mix) }
+  claim every later in 0..result.size {
+    every earlier in 0..later { wins_tie(result[earlier], result[later]) }
+  }
+
   if count == 0 { return [picked] }
   desk = desks.first() else return []
   now = picked.at(desk)
   var mixes = List<Rounds>()
   for extra in reverse 0..min(count, max_rounds - now) + 1 {
+    invariant every mix: Rounds {
+      mixes.has(mix) == (is_spread(picked, desks, count, mix) and mix.at(desk) >= now + extra)
+    }
+
+    invariant every later in 0..mixes.size {
+      every earlier in 0..later { wins_tie(mixes[earlier], mixes[later]) }
+    }
+
     mixes.append(spreads(picked.setting(desk, now + extra), desks[1..], count - extra))
   }
 
