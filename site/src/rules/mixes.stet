@@ -9,13 +9,15 @@ pub spec fn added(picked: Rounds, mix: Rounds) -> Int {
   Desk.all.sum(desk => mix.at(desk) - picked.at(desk))
 }
 
+pub spec fn adds_at_most(project: Project, mix: Rounds, most: Int) -> Bool {
+  project.rounds.is_at_most(mix) and added(project.rounds, mix) <= most and every desk: Desk {
+    project.goes_to(desk) or mix.at(desk) == project.rounds.at(desk)
+  }
+}
+
 // No `Rounds` has a desk past round 6, so that needs no saying here.
 pub spec fn is_mix(project: Project, mix: Rounds) -> Bool {
-  project.rounds.is_at_most(mix)
-    and added(project.rounds, mix) <= project.further_rounds
-    and every desk: Desk {
-      project.goes_to(desk) or mix.at(desk) == project.rounds.at(desk)
-    }
+  adds_at_most(project, mix, project.further_rounds)
 }
 
 // At the first desk where the two differ, this one has more rounds.
