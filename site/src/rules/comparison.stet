@@ -206,6 +206,28 @@ pub fn pick_winner(forecasts: [Forecast], totals: [Money]) -> Size? {
   leader
 }
 
+pub proof fn the_same_figures_pick_the_same_winner(
+  comparison: Comparison,
+  forecasts: [Forecast],
+  totals: [Money],
+) {
+  require forecasts.size == comparison.outcomes.size and totals.size == forecasts.size
+  require every at, outcome in comparison.outcomes {
+    outcome.forecast == forecasts[at] and outcome.score.total == totals[at]
+  }
+
+  require match comparison.winner {
+    none => every forecast in forecasts { forecast.is_late() }
+    some(winner) => winner < forecasts.size
+      and not forecasts[winner].is_late()
+      and every other in 0..forecasts.size {
+        other == winner or comparison.ranks_ahead(winner, other)
+      }
+  }
+
+  claim pick_winner(forecasts, totals) == comparison.winner
+}
+
 // The routes' positions, from first place to last. Those that miss the deadline come at the end.
 pub fn Comparison.ranking(self) -> List<Size> {
   claim result.size == @outcomes.size

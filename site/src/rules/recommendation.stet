@@ -52,6 +52,8 @@ pub fn Recommendation.new(
       and result.tipping_point == way_back(project, grid)
   }
 
+  claim (result.stress_test is none) == (comparison.winner is none)
+
   winner = comparison.winner else return Recommendation {
     headline: "No route meets the deadline",
     summary: nearest_miss(project, comparison),
@@ -73,6 +75,7 @@ pub fn Recommendation.new(
 pub fn Recommendation.message(self, project: Project) -> Text {
   claim result.starts_with("{project.title()}: {@headline}.")
   claim result.contains("Tipping point: {@tipping_point}")
+  claim if @stress_test is some(text) { result.contains("{@tipping_point}\n\nStress test: {text}") }
 
   heading = "{project.title()}: {@headline}."
   stressed = @stress_test.map(text => "\n\nStress test: {text}") else ""
@@ -282,6 +285,12 @@ fn winners_record(project: Project, winner: Size, found: StressTest) -> Text {
 }
 
 fn hidden_tip_sentence(project: Project, winner: Size, found: StressTest) -> Text {
+  claim match found.hidden_tip {
+    none => result == ""
+    some(mix) => result.starts_with(" {mix_name(project.rounds, mix)} would")
+      and result.ends_with(" {consequence(project, winner, mix)}.")
+  }
+
   mix = found.hidden_tip else return ""
   " {mix_name(project.rounds, mix)} would together {consequence(project, winner, mix)}."
 }

@@ -1,6 +1,10 @@
 // Tries every route against every mix of further rounds.
 import ./city { Desk }
-import ./comparison { Comparison, Forecast, compare, misses_deadline, pick_winner }
+import ./comparison {
+  Comparison, Forecast, compare, misses_deadline, pick_winner,
+  the_same_figures_pick_the_same_winner,
+}
+import ./dates { more_rounds_never_rescue_a_late_route }
 import ./mixes { added, adds_at_most, all_mixes, is_mix, is_smaller }
 import ./project { Project }
 import ./rounds { Rounds, max_rounds }
@@ -101,10 +105,21 @@ spec fn are_true_scorings(project: Project, trials: [Trial], scorings: [Scoring]
 }
 
 fn Scoring.new(project: Project, trial: Trial) -> Scoring {
-  claim if is_true_trial(project, trial) { is_true_scoring(project, trial.mix, result) }
+  claim if is_true_trial(project, trial) and compare(project, trial.mix) returns _ {
+    is_true_scoring(project, trial.mix, result)
+  }
 
   totals =
     trial.forecasts.map(one => Score(one.figures, project.weights, project.day_worth()).total)
+  proof {
+    if is_true_trial(project, trial) and compare(project, trial.mix) returns _ {
+      picked = compare(project, trial.mix)
+      prove every at, outcome in picked.outcomes { outcome.forecast == trial.forecasts[at] }
+      prove every at, outcome in picked.outcomes { outcome.score.total == totals[at] }
+      the_same_figures_pick_the_same_winner(picked, trial.forecasts, totals)
+    }
+  }
+
   Scoring { winner: pick_winner(trial.forecasts, totals), totals }
 }
 
@@ -440,4 +455,32 @@ pub fn StressTest.safest(self, comparison: Comparison) -> Size {
 
   comparison.ranking().min_by(position => @routes[position].late)
     else panic("a project has a route")
+}
+
+// She's never pointed to a route that's late already, and its gap to the winner is never negative.
+pub proof fn the_safest_route_is_on_time_now(
+  project: Project,
+  trials: [Trial],
+  found: StressTest,
+  winner: Size,
+  safest: Size,
+) {
+  spec now = compare(project, project.rounds)
+
+  require are_true_trials(project, trials) and found.routes.size == project.routes.size
+  require every at, route in found.routes { has_true_counts(project, trials, at, route) }
+  require now.winner == winner and found.safest(now) returns _ and found.safest(now) == safest
+
+  claim not misses_deadline(project, project.routes[safest], project.rounds)
+  claim now.outcomes[safest].score.total >= now.outcomes[winner].score.total
+
+  route = project.routes[safest]
+  if misses_deadline(project, route, project.rounds) {
+    prove every trial in trials { misses_deadline(project, route, trial.mix) } by {
+      more_rounds_never_rescue_a_late_route(project, route, project.rounds, trial.mix)
+    }
+
+    prove found.routes[safest].late == trials.size
+    prove found.routes[winner].late <= trials.size
+  }
 }
