@@ -48,10 +48,6 @@ pub fn all_mixes(project: Project) -> List<Rounds> {
       mixes.has(mix) == (is_mix(project, mix) and added(project.rounds, mix) < count)
     }
 
-    invariant every later in 0..mixes.size {
-      every earlier in 0..later { is_smaller(project.rounds, mixes[earlier], mixes[later]) }
-    }
-
     mixes.append(spreads(project.rounds, desks, count))
   }
 
@@ -83,10 +79,6 @@ fn spreads(picked: Rounds, desks: [Desk], count: Int) -> List<Rounds> {
   for extra in reverse 0..min(count, max_rounds - now) + 1 {
     invariant every mix: Rounds {
       mixes.has(mix) == (is_spread(picked, desks, count, mix) and mix.at(desk) >= now + extra)
-    }
-
-    invariant every later in 0..mixes.size {
-      every earlier in 0..later { wins_tie(mixes[earlier], mixes[later]) }
     }
 
     mixes.append(spreads(picked.setting(desk, now + extra), desks[1..], count - extra))

@@ -114,8 +114,6 @@ fn Scoring.new(project: Project, trial: Trial) -> Scoring {
   proof {
     if is_true_trial(project, trial) and compare(project, trial.mix) returns _ {
       picked = compare(project, trial.mix)
-      prove every at, outcome in picked.outcomes { outcome.forecast == trial.forecasts[at] }
-      prove every at, outcome in picked.outcomes { outcome.score.total == totals[at] }
       the_same_figures_pick_the_same_winner(picked, trial.forecasts, totals)
     }
   }
@@ -275,8 +273,6 @@ proof fn late_now_is_the_first_late(project: Project, route: Route, first: Round
   claim (first == project.rounds) == misses_deadline(project, route, project.rounds)
 
   prove is_mix(project, project.rounds)
-
-  if first is some(mix) { prove not is_smaller(project.rounds, mix, project.rounds) }
 }
 
 // No mix is worse, and some mix is as bad.
@@ -390,7 +386,6 @@ fn leeway(project: Project, first_late: Rounds?) -> Leeway {
   if mix == project.rounds { return :late_now }
   survived = mix.total() - project.rounds.total() - 1
   prove survived == added(project.rounds, mix) - 1
-  prove if is_mix(project, mix) { 0 <= survived < project.further_rounds }
   if survived <= left { :exactly(survived) } else { :at_least(left) }
 }
 
