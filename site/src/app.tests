@@ -11,8 +11,9 @@ import ./rules/rounds { RoundCount }
 import ./rules/route { Letter, Route }
 import ./rules/samples { sample_projects }
 import ./rules/score { DayWorth, Measure, Weight }
-import ./rules/stress as stress_rules { StressTest, run_trials }
+import ./rules/stress as stress_rules { StressTest }
 import ./rules/tipping { tipping_grid }
+import ./rules/trial { run_trials }
 import ./rules/wording { long_date }
 
 with test_tabs

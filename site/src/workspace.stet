@@ -12,8 +12,9 @@ import ./rules/rounds { RoundCount, Rounds }
 import ./rules/route { Route }
 import ./rules/samples { sample_projects }
 import ./rules/score { Measure, Weight }
-import ./rules/stress { StressTest, run_trials }
+import ./rules/stress { StressTest }
 import ./rules/tipping { tipping_grid }
+import ./rules/trial { run_trials }
 
 pub data Workspace { projects: List<Project> } where projects.size >= 1
 pub Workspace is Json

@@ -6,8 +6,8 @@ import ./review { Review }
 import ./route { Route }
 import ./samples { sample_projects }
 import ./score { Weights }
-import ./stress { run_trials }
 import ./tipping { tipping_grid }
+import ./trial { run_trials }
 
 fn advise(project: Project) -> Recommendation {
   grid = tipping_grid(project)

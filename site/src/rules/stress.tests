@@ -5,6 +5,7 @@ import ./project { FurtherRounds }
 import ./rounds { RoundCount }
 import ./samples { sample_projects }
 import ./tipping { tipping_grid }
+import ./trial { run_trials }
 
 fn stress(project: Project) -> StressTest {
   StressTest(project, tipping_grid(project), run_trials(project.without_weights()))
