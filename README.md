@@ -20,8 +20,9 @@ server, and keeps your projects in the browser.
    days, its fees and what it waits on.
 3. In the grid, pick how many correction rounds each desk asks for. Each cell shows who would win
    on that round, and an outlined cell is the first round to come that changes the winner.
-4. Press a score to see its parts, and **Copy recommendation** to send the answer and its tipping
-   point. Undo reaches back 100 changes, until you reload or edit in another tab.
+4. In the stress test, see how each route fares if further rounds fall at any mix of desks.
+5. Press a score to see its parts, and **Copy recommendation** to send the answer, its tipping point
+   and its stress test. Undo reaches back 100 changes, until you reload or edit in another tab.
 
 An entry is saved at Enter or when you leave its field, and a date also once its eight digits are
 in. Until then, the browser asks before you close the page, though a phone's may not.
@@ -48,15 +49,17 @@ The grid tries one desk at a time, and the stress test tries every mix. **Furthe
 
 - **A mix** adds up to that many rounds in all to the picked ones, among the desks in use, and takes
   none past round 6. Adding nothing is a mix too. Each counts once, so these are counts, not odds.
-- **The smallest mix** adds the fewest rounds. A tie goes to the most added at the grid's first desk,
-  then its second, and so on. Press a mix that the panel names to pick its rounds, as one step.
+- **The smallest mix** adds the fewest rounds. A tie goes to the most added at the grid's first
+  desk, then its second, and so on. Press a mix that the panel names to pick its rounds, as one
+  step.
 - **For each route,** the panel has the mixes that it wins and is late in, its smallest late mix
-  unless it's late now, and its worst dates and score. Each worst figure may be from a different mix.
+  unless it's late now, and its worst dates and score. Each worst figure may be from a different
+  mix.
 - **Stays on time** is one round fewer than the smallest late mix adds, or "2+ more" if no mix of 2
   further rounds is late. It never promises more than every desk in use has left. Where it would, it
   gives that number, as "1+ more", or "not checked" for none.
-- **A hidden tipping point** is the smallest mix that unseats the winner, although the grid's cell for
-  each of its desks, at that round, keeps the winner.
+- **A hidden tipping point** is the smallest mix that unseats the winner, although the grid's cell
+  for each of its desks, at that round, keeps the winner.
 - **The safest route** is late in the fewest mixes, and a tie goes by the ranking.
 
 When there's a winner, the recommendation gives its counts, any hidden tipping point, and the safest
@@ -110,8 +113,19 @@ These hold for every project, in the calculations in site/src/rules.
   that none would.
 - **When every desk slips together,** the text gives the fewest rounds that change the winner, and
   what they'd do.
-- **When there's a winner, the text names every desk in use that's on round 6,** and ends by saying
-  that later rounds aren't checked.
+- **When there's a winner, the tipping point names every desk in use that's on round 6,** and ends
+  by saying that later rounds aren't checked.
+- **Every mix counts once,** and nothing else does. A route's wins and late mixes are what picking
+  each mix would give, and the wins and the mixes with no route on time add up to the number of
+  mixes. The forecasts that are kept while a slider moves are right under any weights.
+- **A route that's said to stay on time for so many more rounds does, wherever they fall,** and
+  every desk in use has that many left. The number is as large as the mixes can show.
+- **No mix is worse than a route's worst figures,** and some mix reaches each.
+- **Picking a named mix does just what was said of it.** A route's smallest late mix makes it late,
+  and a hidden tipping point unseats the winner though each of its cells keeps it. Each is the
+  smallest such mix, and is found whenever there is one, except for a route that's late now.
+- **The safest route is late in the fewest mixes,** with ties going by the ranking. When there's a
+  winner, it's on time now, and never scores better than the winner.
 - **Changing what a review waits on loses no review,** and removing one passes on just its waits.
   That a fair change is accepted is only tested.
 
@@ -119,8 +133,9 @@ These hold for every project, in the calculations in site/src/rules.
 
 - They're about calculations that finish, and don't say that one never panics.
 - They don't cover what's drawn, or that the page gives the calculations the open project, with its
-  own comparison and grid.
-- They don't cover how a name, a date or an amount is written out, as in "Apr 10, 2027".
+  own comparison, grid and stress test.
+- They don't cover how a name, a mix, a date or an amount is written out, as in "Apr 10, 2027" or
+  "1+ more".
 
 ### Checked as it runs
 
@@ -133,6 +148,9 @@ within their limits. That's checked whenever they're changed or loaded.
   comes closest, and its assumptions. Also what the second and later tied desks would do, that no
   other desk is named, and that two routes of one name are told apart. In the round 6 sentence, the
   order of the desks and that it names no others.
+- That the stress test's paragraph has the right sentences and figures. It's proved only to follow
+  the tipping point just when there's a winner, and that the sentence on a hidden tipping point says
+  what picking it would do.
 - That a score's parts still add up to it as they're written, which is tried on generated scores.
 - The amount that a day's worth starts at, and that older saved projects open with it.
 - Which reviews are marked as on the longest chain.
@@ -154,6 +172,8 @@ within their limits. That's checked whenever they're changed or loaded.
 - The grid changes one desk at a time, up to round 6. The recommendation also tries every desk
   slipping together, each as far as round 6. Other combinations are searched only as far as Further
   rounds, so pick a larger one in the grid.
+- A route that one more round can make late says "no more", even while another desk is on round 6,
+  since that promises nothing.
 - If two routes have the same name, the recommendation gives every route's letter too.
 - A review is on the longest chain if a day more in it would delay final approval.
 - In an amount, a comma may stand only between thousands.
@@ -170,6 +190,7 @@ The page uses Stet's look, data_table, undo, icons, dialog, toasts, tabs, menus,
 and MultiSelect. It leaves these parts:
 
 - **data_table, for the ranking and the route columns.** The ranking is a chart whose lanes slide,
-  and a column is a form. The grid, a score's parts and the city's schedule do use it.
+  and a column is a form. The grid, the stress test, a score's parts and the city's schedule do use
+  it.
 - **sortable,** since reviews are ordered by what they wait on, and the ranking orders the routes.
 - **panes,** since the controls have one useful width, and the page scrolls as a whole.

@@ -61,6 +61,20 @@ view Rules() {
     </dd>
     <dt>"Deadline"</dt>
     <dd>"A route that misses it is out, whatever the weights. The day itself is on time."</dd>
+    <dt>"Mixes"</dt>
+    <dd>
+      "A mix adds up to your further rounds in all to the picked ones, among the desks in use, and "
+      "takes none past round 6. Adding nothing is a mix too. The smallest adds the fewest rounds, "
+      "and a tie goes to the most added at the grid's first desk, then its second, and so on."
+    </dd>
+    <dt>"Stress test"</dt>
+    <dd>
+      "It tries every mix once, so its figures are counts, not odds. A route that stays on time "
+      "for 1 more round does so wherever that falls. A plus means that more weren't all checked, "
+      "and it never promises more than every desk in use has left. A hidden tipping point is the "
+      "smallest mix that unseats the winner, though each of its cells in the grid keeps it. The "
+      "safest route is late in the fewest mixes."
+    </dd>
   </dl>
 }
 

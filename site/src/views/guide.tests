@@ -7,3 +7,9 @@ test "the guide lists the city's terms for each desk" with test_tabs {
   expect tab.texts(css(".guide tbody tr:nth-child(2) > *"))
     == ["Structural", "35", "21", "$520", "$2,400"]
 }
+
+test "the guide explains the stress test" with test_tabs {
+  tab = open_tab("/")
+  tab.click("How it works")
+  expect tab.texts(css(".guide dt"))[5..] == ["Mixes", "Stress test"]
+}
