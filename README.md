@@ -12,6 +12,14 @@ Alder, its fees and review times, and the four sample projects are invented.
 It's written in Stet, whose pages are experimental, and has been tried only in Chromium. It has no
 server, and keeps your projects in the browser.
 
+## A question for the owner
+
+**May a part of a score be rounded the other way, so that the parts add up?** The ticket on rounding
+asks for every line to the nearest $100, and the brief says that every score opens into parts that
+add up to it. Often both can't hold. In Cannery Row Apartments, Foundation first scores $843,600,
+and its parts' nearest $100s come to $843,700. The page keeps the brief's rule, and shows Final
+approval's $255,360 as $255,300. The other way to keep it would be a fifth line, for rounding.
+
 ## Using it
 
 1. Open a sample, or start your own from **Projects**. Set the filing date, the hard deadline, the
@@ -40,7 +48,19 @@ on time wins. A late route is scored in the same way, and ranks after them all. 
 A weight runs from 0 to 10, and its multiplier is the weight ÷ 5. If all four are zero, each counts
 as 5. A day is worth whole dollars, from 0 to 1,000,000. Until you change it, that's $100 for each
 million of the project's size, including in projects that were saved before there was such an amount.
-Each part comes to whole cents, so nothing is rounded. Whole dollars are shown without cents.
+
+### How it's shown
+
+Scores are worked out and compared to the cent, so two that show the same needn't be tied.
+
+- **Scores, their parts and worst scores** are shown to the nearest $100, with a half going up.
+  Fees, redesign exposure, a day's worth and the working under a score stay exact.
+- **The parts still add up to the score.** Where their nearest $100s wouldn't, as few as possible
+  are rounded the other way, and the hint names them. Those nearest a half move first, and between
+  equals the earlier line gets the higher amount.
+- **A gap in the recommendation** is the difference between the two scores as they're shown. If they
+  show the same but aren't equal, it's "less than $100". An exact tie for the lead "ties", and the
+  safest route is then "$0 more".
 
 ## The stress test
 
