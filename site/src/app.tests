@@ -73,13 +73,13 @@ fn right_edge(tab: BrowserTab, selector: Str) -> F64 {
   box.x + box.width
 }
 
-test "six scores in the millions fit their lanes, their columns and their parts, at any width" {
+test "six scores in the billions fit their lanes, their columns and their parts, at any width" {
   set_time_limit(120s)
-  routes = Letter.all.map(letter => thirty_day_route(letter, 88_888_888, 0))
+  routes = Letter.all.map(letter => thirty_day_route(letter, 888_888_888, 0))
   var project = Project { ..depot(), deadline: date("2027-11-15"), routes }
-  project.weights.cost = 4
+  project.weights.cost = 9
   tab = open_project(project)
-  expect tab.texts(css(".score")) == List.filled(12, "$71,171,110.40")
+  expect tab.texts(css(".score")) == List.filled(12, "$1,600,060,000")
   for width in [360, 440, 804, 900, 1224] {
     tab.resize(width, 800)
     for box in ["html", ".lane.route-f .score", ".route-f > header", ".route.route-f .score"] {
@@ -115,8 +115,9 @@ test "the largest project, filed on the last day, still has dates and scores" {
   enter(tab, "A day is worth", "1,000,000")
   for measure in Measure.all { tab.type("{measure.label} weight", "10") }
 
-  // Twice the sum of $180,000,008,820 in fees, $419,580,000,000 in days and $1,000 of exposure.
-  expect tab.texts(css(".lane.route-f .score")) == ["$1,199,160,019,640"]
+  // Twice the sum of $180,000,008,820 in fees, $419,580,000,000 in days and $1,000 of exposure
+  // is $1,199,160,019,640.
+  expect tab.texts(css(".lane.route-f .score")) == ["$1,199,160,019,600"]
 }
 
 test "nothing that's clicked or typed at random breaks the page" {
@@ -187,7 +188,7 @@ fn expect_routes_shown(tab: BrowserTab, project: Project) {
     figures = outcome.forecast.figures
     expect tab.texts(css("{route} .place"))
       == [if outcome.forecast.is_late() { "Out" } else { "{place + 1}" }]
-    expect tab.texts(css("{route} .score")) == List.filled(2, wording.money(outcome.score.total))
+    expect tab.texts(css("{route} .score")) == List.filled(2, wording.weighted_cost(outcome.score.total))
     expect tab.texts(css("{route} .figures dd")).map(text => text.replace("best ", ""))
       == Measure.all.map(measure => wording.figure(measure, figures.at(measure)))
     expect tab.attribute(css(".lane{route} .track"), "aria-label")

@@ -78,7 +78,7 @@ test "a project that was saved without a day's worth gets one from its size" {
   tab.store(each(TabStorageArea.local, TabStorageArea.unsent), "workspace", saved_without_day_worth)
   tab.reload()
   expect tab.value("Project name") == "Rope Works" and tab.value("A day is worth") == "$2,400"
-  expect tab.texts(css(".route .score")) == ["$948,140", "$843,644", "$968,684", "$944,192"]
+  expect tab.texts(css(".route .score")) == ["$948,100", "$843,600", "$968,700", "$944,200"]
 
   // Split tenant work has the second-lowest score, but it's a day late.
   expect tab.texts(css(".standing")) == ["Ranks 2 of 4", "Wins", "Ranks 3 of 4", "Out, 1 day late"]

@@ -1,5 +1,6 @@
 // How figures are written. Port Alder is an American city, so they're the same in every browser.
 import time { Date }
+import ./rounding { nearest_hundred }
 import ./score { Measure, Money }
 
 const months: List<Text> = [
@@ -19,6 +20,8 @@ pub fn mixes(count: Int) -> Text { count.with_noun("mix", "mixes") }
 pub fn figure(measure: Measure, amount: Int) -> Text {
   if measure is :cost | :risk { dollars(amount) } else { days(amount) }
 }
+
+pub fn weighted_cost(amount: Money) -> Text { dollars(nearest_hundred(amount)) }
 
 // Whole dollars are written without cents.
 pub fn money(amount: Money) -> Text {
@@ -48,6 +51,7 @@ pub fn listed(items: [Text], conjunction: Str) -> Text {
 
 expect listed(["a"], "or") == "a" and listed(["a", "b", "c"], "or") == "a, b or c"
 expect dollars(1_234_500) == "$1,234,500"
+expect weighted_cost(1_217_832.80) == "$1,217,800" and weighted_cost(0.20) == "$0"
 expect money(1_234_500) == "$1,234,500" and money(205_921.60) == "$205,921.60"
 expect money(0) == "$0" and money(0.20) == "$0.20"
 expect margin(-1) == "1 day late" and margin(0) == "0 days to spare"

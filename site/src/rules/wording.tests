@@ -1,8 +1,9 @@
 import ./city { Dollars }
+import ./rounding { rounded_part }
 import ./score { DayWorth, Figures, Score, Weights }
 
-fn read_back(amount: Money) -> Money {
-  Money.read(money(amount).replace("$", "").replace(",", "")) else panic("it isn't an amount")
+fn read_back(amount: Str) -> Int {
+  amount.replace("$", "").replace(",", "").to_int() else panic("it isn't an amount")
 }
 
 test "as they're written, a score's parts add up to it" (
@@ -14,6 +15,7 @@ test "as they're written, a score's parts add up to it" (
   day_worth: DayWorth,
 ) {
   score = Score(Figures { cost, groundbreaking, approval, risk }, weights, day_worth)
-  expect read_back(score.total) == score.total
-  expect Measure.all.sum(measure => read_back(score.parts.at(measure)).units) == score.total.units
+  total = read_back(weighted_cost(score.total))
+  expect total == nearest_hundred(score.total)
+  expect Measure.all.sum(measure => read_back(dollars(rounded_part(score, measure)))) == total
 }

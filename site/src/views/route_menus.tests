@@ -41,7 +41,7 @@ test "removing the last-placed route leaves the winner and the other scores as t
   tab.click("Ferry Street Market")
   (headline, scores) = (tab.texts(css(".headline")), tab.texts(css(".lane .score")))
   expect tab.value("A day is worth") == "$700" and headline == ["Foundation first wins"]
-  expect scores == ["$233,842", "$209,960.80", "$248,684.80", "$216,273.40"]
+  expect scores == ["$233,800", "$210,000", "$248,700", "$216,300"]
   tab.click("More for route C")
   tab.click("Remove this route")
   expect tab.texts(css(".headline")) == headline

@@ -6,9 +6,10 @@ import widgets/dialog
 import ../rules/breakdown { breakdown }
 import ../rules/comparison { Outcome }
 import ../rules/project { Project }
+import ../rules/rounding { moved_parts, rounded_part }
 import ../rules/route { Route }
-import ../rules/score { Measure, multiplier }
-import ../rules/wording { dollars, figure, money }
+import ../rules/score { Measure, Score, multiplier }
+import ../rules/wording { dollars, figure, listed, weighted_cost }
 import ../workspace
 import ./marks { LetterMark }
 
@@ -17,33 +18,40 @@ PartLine is fields.Fields
 
 pub view ScoreButton(route: Route, outcome: Outcome) {
   var is_open = false
+  live total = weighted_cost(outcome.score.total)
 
   <button
     class="small score"
-    aria-label="{route.title()} scores {money(outcome.score.total)}"
+    aria-label="{route.title()} scores {@total}"
     aria-haspopup="dialog"
     data-tip="See how this score adds up"
     on.click={@is_open = true}
   >
-    {money(outcome.score.total)}<Icon name={icons.chevron_right}/>
+    {@total}<Icon name={icons.chevron_right}/>
   </button>
   if @is_open {
     <dialog.Dialog class="parts" aria-label="Score of {route.title()}" on.close={@is_open = false}>
-      <h2>
-        <LetterMark letter={route.letter}/>"{route.title()} scores {money(outcome.score.total)}"
-      </h2>
+      <h2><LetterMark letter={route.letter}/>"{route.title()} scores {@total}"</h2>
       if outcome.forecast.is_late() {
         <p class="alert danger">"It misses the deadline, so it can't win whatever it scores."</p>
       }
       <Parts outcome={outcome}/>
       <p class="hint">
         "A score is a weighted cost, and lower is better. Each multiplier is its weight ÷ 5, and "
-        "a day is worth {dollars(workspace.project.day_worth())}."
+        "a day is worth {dollars(workspace.project.day_worth())}. "
+        "Amounts are shown to the nearest $100.{moved_parts_note(outcome.score)}"
       </p>
       <Sums route={route} outcome={outcome}/>
       <footer><button on.click={@is_open = false}>"Close"</button></footer>
     </dialog.Dialog>
   }
+}
+
+fn moved_parts_note(score: Score) -> Text {
+  names = moved_parts(score).map(measure => Text(measure.label))
+  if names.is_empty() { return "" }
+  verb = if names.size == 1 { "is" } else { "are" }
+  " {listed(names, "and")} {verb} rounded the other way, so that the parts add up."
 }
 
 fn number_column(field: Str, label: Str) -> data_table.Column {
@@ -64,10 +72,10 @@ view Parts(outcome: Outcome) {
   live parts = Measure.all.map(measure => PartLine {
     measure: measure.label,
     working: multiplication(workspace.project, measure, outcome.forecast.figures.at(measure)),
-    amount: money(outcome.score.parts.at(measure)),
+    amount: dollars(rounded_part(outcome.score, measure)),
   })
 
-  live total = PartLine { measure: "Score", amount: money(outcome.score.total) }
+  live total = PartLine { measure: "Score", amount: weighted_cost(outcome.score.total) }
   live table = data_table.table(@parts + [@total], line => line.measure, @columns)
 
   <data_table.Table table={@table} label="Parts of the score" cards={false} class="part-lines"/>

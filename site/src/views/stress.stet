@@ -6,7 +6,7 @@ import ../rules/project { max_further_rounds }
 import ../rules/rounds { Rounds }
 import ../rules/route { Route }
 import ../rules/stress { RouteStress, unchecked_mixes }
-import ../rules/wording { long_date, money }
+import ../rules/wording { long_date, weighted_cost }
 import ../workspace
 import ./marks { LetterMark }
 
@@ -96,7 +96,7 @@ view RouteCell(route: Route, found: RouteStress, field: Str) {
     "smallest_late" => if found.smallest_late is some(mix) { <MixButton mix={mix}/> }
     "groundbreaking" => "{long_date(workspace.project.date_of(found.worst_groundbreaking))}"
     "approval" => "{long_date(workspace.project.date_of(found.worst_approval))}"
-    else => "{money(found.worst_score)}"
+    else => "{weighted_cost(found.worst_score)}"
   }
 }
 

@@ -30,11 +30,19 @@ test "Cannery Row Apartments has its figures, as it comes and as it was saved ea
   expect tab.texts(css(".stress .name b"))
     == ["Complete application", "Foundation first", "Outside review", "Split tenant work"]
   expect List.filled_by(4, at => row(tab, at + 1)) == [
-    "9 | 6 | 1 more | Zoning round 3 | Aug 10, 2027 | Aug 10, 2027 | $1,161,740",
-    "12 | 16 | no more | Zoning round 2 | Jul 5, 2027 | Oct 4, 2027 | $1,195,004",
-    "7 | 0 | 2+ more |  | Jul 23, 2027 | Jul 23, 2027 | $1,182,284",
-    "0 | 28 | late now |  | Jul 24, 2027 | Sep 24, 2027 | $1,172,912",
+    "9 | 6 | 1 more | Zoning round 3 | Aug 10, 2027 | Aug 10, 2027 | $1,161,700",
+    "12 | 16 | no more | Zoning round 2 | Jul 5, 2027 | Oct 4, 2027 | $1,195,000",
+    "7 | 0 | 2+ more |  | Jul 23, 2027 | Jul 23, 2027 | $1,182,300",
+    "0 | 28 | late now |  | Jul 24, 2027 | Sep 24, 2027 | $1,172,900",
   ]
+}
+
+test "worst scores are shown to the nearest $100, as the scores are" {
+  tab = open_tab("/")
+  tab.click("Tidewater Labs")
+  tab.click("Zoning, 1 round")
+  expect tab.texts(css(".route .score")) == ["$2,453,200", "$2,459,000", "$2,222,500", "$2,708,700"]
+  expect column(tab, 8) == ["$2,917,400", "$3,412,900", "$2,686,700", "$3,348,300"]
 }
 
 test "pressing a route's smallest late mix makes it late" {
@@ -85,13 +93,13 @@ test "the panel follows the weights, the fees and the routes" {
   tab.type("Cost weight", "5")
   expect column(tab, 2) == ["10", "0"] and column(tab, 8) == ["$11,000", "$20,000"]
   enter(tab, "Permit, route B", "10,750")
-  expect column(tab, 2) == ["9", "1"] and column(tab, 8) == ["$11,000", "$10,750"]
+  expect column(tab, 2) == ["9", "1"] and column(tab, 8) == ["$11,000", "$10,800"]
   tab.click("More for route A")
   tab.click("Remove this route")
   expect tab.texts(css(".stress .letter")) == ["B"]
 
   // Only Steady went to the fire desk, so there are fewer mixes.
-  expect row(tab, 1) == "6 | 0 | – |  | Apr 20, 2027 | May 20, 2027 | $10,750"
+  expect row(tab, 1) == "6 | 0 | – |  | Apr 20, 2027 | May 20, 2027 | $10,800"
 }
 
 test "without a deadline, nothing is said of staying on time" {

@@ -63,10 +63,10 @@ test "one dollar in a day's worth changes Tidewater Labs' winner" {
   rivals = css(".lane:is(.route-a, .route-c) .score")
   enter(tab, "A day is worth", "3,962")
   expect tab.is_visible("Outside review wins")
-  expect tab.texts(rivals) == ["$1,675,064", "$1,675,038.40"]
+  expect tab.texts(rivals) == ["$1,675,100", "$1,675,000"]
   enter(tab, "A day is worth", "3,961")
   expect tab.is_visible("Complete application wins")
-  expect tab.texts(rivals) == ["$1,674,820", "$1,674,886.40"]
+  expect tab.texts(rivals) == ["$1,674,800", "$1,674,900"]
   enter(tab, "A day is worth", "1,000,001")
-  expect tab.texts(rivals) == ["$1,674,820", "$1,674,886.40"]
+  expect tab.texts(rivals) == ["$1,674,800", "$1,674,900"]
 }
