@@ -84,7 +84,7 @@ test "a project that was saved without a day's worth gets one from its size" {
   expect tab.texts(css(".standing")) == ["Ranks 2 of 4", "Wins", "Ranks 3 of 4", "Out, 1 day late"]
   expect tab.has_text(
     css(".verdict"),
-    "It leads Complete application by $104,496 in weighted cost.",
+    "It leads Complete application by $104,500 in weighted cost.",
   )
 }
 

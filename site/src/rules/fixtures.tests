@@ -112,6 +112,21 @@ pub fn thirty_day_route(letter: Letter, fees: Dollars, exposure: Dollars) -> Rou
   }
 }
 
+fn fire_route(letter: Letter, name: Str, fee: Dollars, round_days: u8) -> Route {
+  review = Review { ..ten_day_review(:fire), round_days }
+  Route { ..thirty_day_route(letter, fee, 0), name, reviews: [review] }
+}
+
+// Each score is just its route's fee. A round takes North 30 days, and South 5.
+pub fn north_and_south(north_fee: Dollars, south_fee: Dollars) -> Project {
+  Project {
+    ..depot(),
+    weights: Weights { cost: 5, groundbreaking: 5, approval: 5, risk: 5 },
+    typed_day_worth: 0,
+    routes: [fire_route(:a, "North", north_fee, 30), fire_route(:b, "South", south_fee, 5)],
+  }
+}
+
 // It takes 10 days, and 10 more for each round.
 pub fn ten_day_review(desk: Desk, waits_on: List<Desk> = []) -> Review {
   Review {

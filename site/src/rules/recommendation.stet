@@ -10,7 +10,7 @@ import ./tipping {
   no_nearest_tip_is_left_out, smallest_cut, the_nearest_tips_are_the_projects, tip_at_every_desk,
   winner_at, winner_now,
 }
-import ./wording { dollars, long_date, margin, money }
+import ./wording { dollars, gap, long_date, margin }
 
 type Tip = (Desk, RoundCount)
 
@@ -96,11 +96,11 @@ fn lead(project: Project, comparison: Comparison, winner: Size) -> Text {
   if comparison.outcomes[second].forecast.is_late() { return " No other route does." }
 
   rival = project.route_name(second)
-  gap = comparison.outcomes[second].score.total - comparison.outcomes[winner].score.total
-  if gap == 0 {
+  (ours, theirs) = (comparison.outcomes[winner].score, comparison.outcomes[second].score)
+  if ours.total == theirs.total {
     " It ties with {rival} in weighted cost."
   } else {
-    " It leads {rival} by {money(gap)} in weighted cost."
+    " It leads {rival} by {gap(ours.total, theirs.total)} in weighted cost."
   }
 }
 
@@ -303,9 +303,9 @@ fn safest_sentence(
 ) -> Text {
   safest = found.safest(comparison)
   if safest == winner { return "" }
-  gap = comparison.outcomes[safest].score.total - comparison.outcomes[winner].score.total
+  extra = gap(comparison.outcomes[winner].score.total, comparison.outcomes[safest].score.total)
   " {project.route_name(safest)} is safest: late in {found.routes[safest].late.with_commas()},"
-    + " for {money(gap)} more in weighted cost."
+    + " for {extra} more in weighted cost."
 }
 
 fn nearest_miss(project: Project, comparison: Comparison) -> Text {

@@ -89,7 +89,7 @@ test "the lead is over second place, and a deadline for groundbreaking is called
 test "a slight lead isn't called a tie" {
   weights = Weights { cost: 1, groundbreaking: 0, approval: 0, risk: 0 }
   advice = advise(Project { ..three_way_depot(), weights })
-  expect advice.summary.ends_with("It leads Middling by $10 in weighted cost.")
+  expect advice.summary.ends_with("It leads Middling by less than $100 in weighted cost.")
 }
 
 test "twenty cents is a lead, and an exact tie goes to the lower cost" {
@@ -100,7 +100,7 @@ test "twenty cents is a lead, and an exact tie goes to the lower cost" {
     routes: if each(true, false) { [cheaper, safer] } else { [safer, cheaper] },
   }
 
-  expect advise(project).summary.ends_with("It leads Route A by $0.20 in weighted cost.")
+  expect advise(project).summary.ends_with("It leads Route A by less than $100 in weighted cost.")
   project.weights = Weights { cost: 0, groundbreaking: 0, approval: 0, risk: 0 }
   expect compare(project, Rounds()).outcomes.all(outcome => outcome.score.total == 161_001)
   expect advise(project).headline == "Route A"
@@ -239,7 +239,7 @@ test "the stress test says just what applies to each sample" {
     == "With up to 2 more rounds, it wins 24 of 28 mixes and is late in 0."
   expect stress_of_sample(3, 1) == "With up to 1 more round, it wins 6 of 7 mixes."
   expect stress_of_sample(2, 3)
-    .ends_with("Foundation first is safest: late in 10, for $256,233.60 more in weighted cost.")
+    .ends_with("Foundation first is safest: late in 10, for $256,300 more in weighted cost.")
   expect stress_of_sample(2, 6)
     .starts_with("With up to 6 more rounds, it wins 396 of 1,714 mixes and is late in 1,303.")
   expect stress_of_sample(2, 6).ends_with("weighted cost. Mixes past round 6 aren't checked.")

@@ -23,13 +23,10 @@ pub fn figure(measure: Measure, amount: Int) -> Text {
 
 pub fn weighted_cost(amount: Money) -> Text { dollars(nearest_hundred(amount)) }
 
-// Whole dollars are written without cents.
-pub fn money(amount: Money) -> Text {
-  if amount.units % 100 == 0 {
-    dollars(amount.units / 100)
-  } else {
-    "${amount.text().with_commas()}"
-  }
+// The difference between two scores as they're shown, so that a reader can check it.
+pub fn gap(lower: Money, higher: Money) -> Text {
+  shown = nearest_hundred(higher) - nearest_hundred(lower)
+  if shown == 0 and lower != higher { "less than $100" } else { dollars(shown) }
 }
 
 pub fn month(date: Date) -> Text { months[date.month - 1] }
@@ -52,6 +49,6 @@ pub fn listed(items: [Text], conjunction: Str) -> Text {
 expect listed(["a"], "or") == "a" and listed(["a", "b", "c"], "or") == "a, b or c"
 expect dollars(1_234_500) == "$1,234,500"
 expect weighted_cost(1_217_832.80) == "$1,217,800" and weighted_cost(0.20) == "$0"
-expect money(1_234_500) == "$1,234,500" and money(205_921.60) == "$205,921.60"
-expect money(0) == "$0" and money(0.20) == "$0.20"
+expect gap(1_049.80, 1_050) == "$100" and gap(950, 1_149.80) == "$100"
+expect gap(950, 1_049.80) == "less than $100" and gap(1_040, 1_040) == "$0"
 expect margin(-1) == "1 day late" and margin(0) == "0 days to spare"

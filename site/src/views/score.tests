@@ -59,7 +59,7 @@ test "Tidewater Labs' scores, lead and parts are shown to the nearest $100" {
   expect tab.texts(css(".lane .place")) == ["2", "3", "1", "Out"]
   tab.click("Copy recommendation")
   copied = tab.copied() else ""
-  expect copied.contains("It leads Complete application by $205,921.60 in weighted cost.")
+  expect copied.contains("It leads Complete application by $205,900 in weighted cost.")
   expect copied.ends_with("A day is valued at $6,200.")
   tab.click(css(".lane.route-c .score"))
   expect part_lines(tab) == [

@@ -1,6 +1,6 @@
 import test_tabs { css, open_tab }
 import ../helpers { open_project }
-import ../rules/fixtures { date, depot }
+import ../rules/fixtures { date, depot, north_and_south }
 import ../rules/project { Project }
 import ../rules/review { Review }
 import ../rules/route { Route }
@@ -57,7 +57,7 @@ test "a desk on round 6 with no days to spare isn't passed off as safe" {
 test "the stress test follows the tipping point, for as long as there's a winner" {
   paragraph = "Stress test: With up to 2 more rounds, it wins 12 of 28 mixes and is late in 16."
     + " Fire round 2 + Building round 2 would together push it past the deadline and hand the lead"
-    + " to Outside review. Outside review is safest: late in 0, for $125,040 more in weighted cost."
+    + " to Outside review. Outside review is safest: late in 0, for $125,100 more in weighted cost."
   tab = open_tab("/")
   expect tab.texts(css(".tipping-point + .stress-test")) == [paragraph]
   tab.click("Copy recommendation")
@@ -66,4 +66,37 @@ test "the stress test follows the tipping point, for as long as there's a winner
   tab.click("Copy recommendation")
   expect tab.count(css(".stress-test")) == 0
   expect tab.copied() is some(text) and not text.contains("Stress test")
+}
+
+test "the copied gaps are between the scores as they're shown, and the fees stay exact" {
+  tab = open_tab("/")
+  tab.click("Fire, 2 rounds")
+  tab.click("Copy recommendation")
+  copied = tab.copied() else ""
+  expect copied.contains("for $217,304 in fees and $129,600 of redesign exposure")
+  expect copied.contains("It leads Complete application by $171,700 in weighted cost.")
+  expect copied.contains("Outside review is safest: late in 5, for $192,200 more in weighted cost.")
+}
+
+test "the exact scores pick the winner, and the shown ones give its lead" {
+  (north_fee, south_fee, scores, winner, lead) = each(
+    (1_049, 1_050, "$1,000 $1,100", "North", "leads South by $100"),
+    (49, 1_049, "$0 $1,000", "North", "leads South by $1,000"),
+    (1_040, 1_010, "$1,000 $1,000", "South", "leads North by less than $100"),
+    (1_040, 1_040, "$1,000 $1,000", "North", "ties with South"),
+  )
+  tab = open_project(north_and_south(north_fee, south_fee))
+  expect tab.texts(css(".lane .score")).join(" ") == scores
+  expect tab.texts(css(".headline")) == ["{winner} wins"]
+  expect tab.has_text(css(".verdict"), "It {lead} in weighted cost.")
+}
+
+test "the safest route may score less than $100 more, or just the same" {
+  (south_fee, extra) = each((1_040, "less than $100"), (1_010, "$0"), (1_050, "$100"))
+  tab = open_project(Project { ..north_and_south(1_010, south_fee), deadline: date("2027-03-21") })
+  expect tab.texts(css(".headline")) == ["North wins"]
+  expect tab.texts(css(".stress-test")) == [
+    "Stress test: With up to 2 more rounds, it wins 1 of 3 mixes and is late in 2."
+      + " South is safest: late in 0, for {extra} more in weighted cost.",
+  ]
 }
