@@ -116,6 +116,13 @@ These hold for every project, in the calculations in site/src/rules.
 - **Another correction round never improves a route's score.**
 - **Every score opens into parts that add up to it,** to the cent, and each sum under it comes to
   its figure. In a sum of days, each review waits on the one before it, and no two run together.
+- **The parts as they're shown add up to the score as it's shown.** The score is at its nearest $100,
+  with a half going up. No more parts are rounded the other way than have to be, each is less than
+  $100 from its exact amount, and a larger part never shows as the smaller.
+- **No route that's on time shows a lower score than the winner.**
+- **A gap between two scores is the difference between them as they're shown.** Two that show the
+  same but aren't equal are "less than $100" apart, and really are. That the recommendation takes
+  its gaps between the right two scores is only tested.
 - **Each best figure is the least among the routes that are on time,** if any is. The columns mark
   these, and no score uses them.
 - **The ranking has every route once,** by score and then the tie-breaks, with late routes last and
@@ -172,6 +179,7 @@ within their limits. That's checked whenever they're changed or loaded.
   the tipping point just when there's a winner, and that the sentence on a hidden tipping point says
   what picking it would do.
 - That a score's parts still add up to it as they're written, which is tried on generated scores.
+  Also which parts are rounded the other way, and that the hint names them.
 - The amount that a day's worth starts at, and that older saved projects open with it.
 - Which reviews are marked as on the longest chain.
 - How cost and risk are split among the lines of their sums.

@@ -188,7 +188,8 @@ fn expect_routes_shown(tab: BrowserTab, project: Project) {
     figures = outcome.forecast.figures
     expect tab.texts(css("{route} .place"))
       == [if outcome.forecast.is_late() { "Out" } else { "{place + 1}" }]
-    expect tab.texts(css("{route} .score")) == List.filled(2, wording.weighted_cost(outcome.score.total))
+    expect tab.texts(css("{route} .score"))
+      == List.filled(2, wording.weighted_cost(outcome.score.total))
     expect tab.texts(css("{route} .figures dd")).map(text => text.replace("best ", ""))
       == Measure.all.map(measure => wording.figure(measure, figures.at(measure)))
     expect tab.attribute(css(".lane{route} .track"), "aria-label")

@@ -25,6 +25,12 @@ pub fn weighted_cost(amount: Money) -> Text { dollars(nearest_hundred(amount)) }
 
 // The difference between two scores as they're shown, so that a reader can check it.
 pub fn gap(lower: Money, higher: Money) -> Text {
+  spec apart = nearest_hundred(higher) - nearest_hundred(lower)
+  claim if apart > 0 { result == dollars(apart) }
+  claim if apart == 0 {
+    result == if lower == higher { dollars(0) } else { "less than $100" }
+  }
+
   shown = nearest_hundred(higher) - nearest_hundred(lower)
   if shown == 0 and lower != higher { "less than $100" } else { dollars(shown) }
 }
