@@ -51,8 +51,15 @@ view Rules() {
       "A score is a weighted cost in dollars, and lower is better. It adds up a route's fees, its "
       "days from filing to groundbreaking and to final approval at what a day is worth, and its "
       "redesign exposure, each times its multiplier. No score depends on another route, and "
-      "nothing is rounded. A tie goes to the earlier approval, then the earlier groundbreaking, "
-      "the lower cost and the lower risk."
+      "routes are ranked by their exact scores. A tie goes to the earlier approval, then the "
+      "earlier groundbreaking, the lower cost and the lower risk."
+    </dd>
+    <dt>"Rounding"</dt>
+    <dd>
+      "Weighted costs are shown to the nearest $100, with a half going up. If a score's parts then "
+      "wouldn't add up to it, those nearest a half are rounded the other way. A gap is the "
+      "difference between two scores as they're shown, or “less than $100” if they show the same "
+      "but aren't equal. Fees, redesign exposure and a day's worth stay exact."
     </dd>
     <dt>"Weights"</dt>
     <dd>

@@ -11,5 +11,12 @@ test "the guide lists the city's terms for each desk" with test_tabs {
 test "the guide explains the stress test" with test_tabs {
   tab = open_tab("/")
   tab.click("How it works")
-  expect tab.texts(css(".guide dt"))[5..] == ["Mixes", "Stress test"]
+  expect tab.texts(css(".guide dt"))[6..] == ["Mixes", "Stress test"]
+}
+
+test "the guide says what's rounded" with test_tabs {
+  tab = open_tab("/")
+  tab.click("How it works")
+  expect tab.has_text(css(".guide"), "Weighted costs are shown to the nearest $100")
+  expect not tab.has_text(css(".guide"), "nothing is rounded")
 }
