@@ -118,6 +118,9 @@ test "the largest project, filed on the last day, still has dates and scores" {
   // Twice the sum of $180,000,008,820 in fees, $419,580,000,000 in days and $1,000 of exposure
   // is $1,199,160,019,640.
   expect tab.texts(css(".lane.route-f .score")) == ["$1,199,160,019,600"]
+  tab.click(css(".lane.route-f .score"))
+  expect tab.texts(css(".part-lines tbody td:last-child")).join(" ")
+    == "$360,000,017,600 $419,580,000,000 $419,580,000,000 $2,000 $1,199,160,019,600"
 }
 
 test "nothing that's clicked or typed at random breaks the page" {
