@@ -49,7 +49,7 @@ A weight runs from 0 to 10, and its multiplier is the weight ÷ 5. If all four a
 as 5. A day is worth whole dollars, from 0 to 1,000,000. Until you change it, that's $100 for each
 million of the project's size, including in projects that were saved before there was such an amount.
 
-### How it's shown
+## How a score is shown
 
 Scores are worked out and compared to the cent, so two that show the same needn't be tied.
 

@@ -1,5 +1,5 @@
 // Turns a route's four figures into its score, a weighted cost in dollars. Lower is better. Every
-// part comes to whole cents, so nothing is rounded.
+// part comes to whole cents, so nothing is rounded until it's shown.
 import json { Json }
 
 pub table Measure | label: Str {
