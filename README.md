@@ -98,71 +98,77 @@ route if that's another, with how much more it scores at the picked rounds.
 
 These hold for every project, in the calculations in site/src/rules.
 
+**Dates and the deadline**
+
 - **Reviews that run together never have their days added.** A review takes its first days, plus its
   days for each of its desk's rounds. It starts at filing, or on the day that the last review it
-  waits on ends. Final approval is the day that the last review ends, and groundbreaking the day
-  that the last one marked for it does. If none is marked, they all count.
-- **Another correction round never brings a date forward:** no review's start or end, and neither
-  milestone, in days or on the calendar. Nor does it lower cost or risk, or put a late route on
-  time. That's for each route. A new winner may well have earlier dates than the old one.
-- **A route that misses the deadline can't win, under any weights.** There's a winner unless all
-  are late, and its date is never past the deadline. Days to spare run from the one date to the
-  other.
-- **Each score is the right one.** Its multipliers and parts are exactly as "The score" gives them,
-  for the project's weights and day's worth. Rounding never picks the winner: no route that's on
-  time has a lower exact score.
+  waits on ends. Final approval is the day that the last review ends. Groundbreaking is the day that
+  the last one marked "Needed to break ground" ends, and if none is marked, they all count.
+- **Another correction round never brings a route's date forward:** not a review's start or end, not
+  groundbreaking and not final approval. Nor does it lower the route's cost, risk or score, or put a
+  late route on time. A new winner may well have earlier dates than the old one.
+- **A route that misses the deadline can't win, under any weights.** There's a winner unless all are
+  late. Days to spare run from the date of the milestone that's due to the deadline.
+- **Changing what a review waits on loses no review.** Removing a review passes its waits on to
+  those that waited on it, and changes nothing else. That these edits are accepted is only tested.
+
+**Scores and the ranking**
+
+- **Each score is worked out just as "The score" says,** and no route that's on time has a lower one
+  than the winner, either to the cent or as it's shown.
 - **No route's score depends on another route,** and removing a route that isn't winning never
   changes the winner.
-- **Another correction round never improves a route's score.**
-- **Every score opens into parts that add up to it,** to the cent, and each sum under it comes to
-  its figure. In a sum of days, each review waits on the one before it, and no two run together.
-- **The parts as they're shown add up to the score as it's shown.** The score is at its nearest $100,
-  with a half going up. No more parts are rounded the other way than have to be, each is less than
-  $100 from its exact amount, and a larger part never shows as the smaller.
-- **No route that's on time shows a lower score than the winner.**
+- **Every score opens into parts that add up to it,** both to the cent and rounded to $100. The
+  score goes to its nearest $100, with a half going up. Each part stays less than $100 from its
+  exact amount, no more are rounded the other way than have to be, and a larger part never shows as
+  the smaller.
+- **Each sum under "Where the figures come from" comes to its figure.** In a sum of days, each
+  review waits on the one before it, and no two run together.
 - **A gap between two scores is the difference between them as they're shown.** Two that show the
-  same but aren't equal are "less than $100" apart, and really are. That the recommendation takes
-  its gaps between the right two scores is only tested.
-- **Each best figure is the least among the routes that are on time,** if any is. The columns mark
-  these, and no score uses them.
-- **The ranking has every route once,** by score and then the tie-breaks, with late routes last and
-  the winner first. The winner is never plainly worse than another route that's on time, that is,
-  worse on one measure and better on none.
-- **The grid has one row for each desk in use, and no others.** Each cell has the winner for that
-  many rounds, and the picked cell has the headline's winner. A row names the first round to come
-  that changes the winner, and how many the lead survives. "Leads on rounds" has just the cells that
-  a route wins, in whole runs.
-- **The text that you copy names the winner, and the nearest tipping point up to round 6.** It names
-  every desk that ties for nearest, and for the first it says who would win instead, or that no
-  route would be on time. When the lead changes hands, it says so if the leader would be late. It
-  says that no single desk changes the winner just when one route wins every cell of the grid. If
-  every route is late, it names the smallest cut at one desk that would put one on time, or says
-  that none would.
-- **When every desk slips together,** the text gives the fewest rounds that change the winner, and
-  what they'd do.
-- **When there's a winner, the tipping point names every desk in use that's on round 6,** and ends
-  by saying that later rounds aren't checked.
-- **Every mix counts once,** and nothing else does. A route's wins and late mixes are what picking
-  each mix would give, and the wins and the mixes with no route on time add up to the number of
-  mixes. The forecasts that are kept while a slider moves are right under any weights.
-- **A route that's said to stay on time for so many more rounds does, wherever they fall,** and
-  every desk in use has that many left. The number is as large as the mixes can show.
+  same but aren't equal are "less than $100" apart, and really are.
+- **The ranking has every route once,** by score and then the tie-breaks, with the winner first and
+  late routes last. If another route is on time and beats the winner on one of the four measures,
+  the winner beats it on another.
+- **A figure that's marked "best" is the lowest among the routes that are on time.**
+
+**The grid and the tipping point,** which look no further than round 6
+
+- **The grid has one row for each desk in use.** Each cell has the winner for that many rounds, and
+  the picked cell agrees with the headline. Each row finds the first round to come that changes the
+  winner, and how many rounds the lead survives. "Leads on rounds" has just the cells a route wins.
+- **The text that you copy names the winner and the nearest tipping point.** It says who would win
+  instead and whether today's winner would be late, or else that no route would be on time. If
+  several desks tie for nearest, it names them all, but the rest is proved only of the first.
+- **It says "No single desk changes the winner" only if one route wins every cell** of the grid.
+- **If the same number of further rounds at every desk would change the winner,** it gives the
+  smallest such number, and what would happen.
+- **When there's a winner, it names every desk in use that's on round 6,** and says that later
+  rounds aren't checked.
+- **If every route is late,** it names the smallest cut in one desk's rounds that would put a route
+  on time, or says that none would.
+
+**The stress test**
+
+- **Every mix counts once.** A route's wins and late mixes are what picking each mix would give. The
+  wins, plus the mixes with no route on time, add up to the number of mixes.
+- **A route that's said to stay on time for so many more rounds does, wherever they fall.** The
+  number is as large as it can be, up to Further rounds and the rounds that every desk in use has
+  left.
 - **No mix is worse than a route's worst figures,** and some mix reaches each.
-- **Picking a named mix does just what was said of it.** A route's smallest late mix makes it late,
-  and a hidden tipping point unseats the winner though each of its cells keeps it. Each is the
-  smallest such mix, and is found whenever there is one, except for a route that's late now.
+- **A route's smallest late mix does make it late, and no smaller mix does.** It's found whenever
+  there is one, unless the route is late already.
+- **A hidden tipping point does unseat the winner,** though none of its rounds does alone. It's the
+  smallest such mix, and is found whenever there is one.
 - **The safest route is late in the fewest mixes,** with ties going by the ranking. When there's a
-  winner, it's on time now, and never scores better than the winner.
-- **Changing what a review waits on loses no review,** and removing one passes on just its waits.
-  That a fair change is accepted is only tested.
+  winner, the safest route is on time now, and never scores better than the winner.
 
 ### Where the proofs stop
 
-- They're about calculations that finish, and don't say that one never panics.
-- They don't cover what's drawn, or that the page gives the calculations the open project, with its
-  own comparison, grid and stress test.
-- They don't cover how a name, a mix, a date or an amount is written out, as in "Apr 10, 2027" or
-  "1+ more".
+- They don't rule out a calculation stopping with an error, and giving no answer.
+- They don't cover what's drawn, what a button does, or that the page hands the right project and
+  figures to the calculations.
+- They don't cover how a name, a mix, a date or a number is written out, as in "Fire round 2 +
+  Building round 2", "Apr 10, 2027" or "1+ more".
 
 ### Checked as it runs
 
@@ -171,15 +177,13 @@ within their limits. That's checked whenever they're changed or loaded.
 
 ### Only tested
 
-- The recommendation's other sentences: its summary, its lead over second place, the route that
-  comes closest, and its assumptions. Also what the second and later tied desks would do, that no
-  other desk is named, and that two routes of one name are told apart. In the round 6 sentence, the
-  order of the desks and that it names no others.
-- That the stress test's paragraph has the right sentences and figures. It's proved only to follow
-  the tipping point just when there's a winner, and that the sentence on a hidden tipping point says
-  what picking it would do.
-- That a score's parts still add up to it as they're written, which is tried on generated scores.
-  Also which parts are rounded the other way, and that the hint names them.
+- That the rest of the recommendation quotes the right figures and routes:
+  - the winner's dates, fees, exposure and days to spare, and its lead over second place
+  - the stress test's paragraph, including how much more the safest route scores
+  - the route that comes closest when all are late, and the assumptions.
+- In the tipping point, what the second and later tied desks would do, the order of the desks, and
+  that no desk is named that shouldn't be. Also that two routes of one name are told apart.
+- Which parts of a score are rounded the other way, and that the hint names them.
 - The amount that a day's worth starts at, and that older saved projects open with it.
 - Which reviews are marked as on the longest chain.
 - How cost and risk are split among the lines of their sums.
