@@ -41,3 +41,51 @@ Each of these follows README.md, but could hurt a user. The worst is first.
    "would also change the winner". That makes it late too, which a developer wouldn't gather.
 
 The question at the top of README.md, on rounding a part the other way, is still open.
+
+## Jan 8, 2027, at 66191fe
+
+**One bug found.** This review looked where the one above didn't, on the built page in Chromium.
+
+### Bug: the press that leaves a field can be lost, so Copy keeps the old winner
+
+- **Input:** Open Cannery Row Apartments, as it comes, in a window 960 pixels wide, which is half a
+  usual screen. Press **Copy recommendation**. Type 100 in "A day is worth", and without pressing
+  Enter, press **Copy recommendation** again.
+- **Right answer:** The clipboard has "Cannery Row Apartments: Complete application.", as it does
+  if Enter is pressed first. README.md says that leaving a field saves it, and that the button
+  copies the answer.
+- **What it did:** The page says "Complete application wins", but nothing is copied, and there's no
+  message of either kind. The clipboard still has "Cannery Row Apartments: Foundation first.", so
+  she would paste the wrong route for the developer. The button has moved, and another press works.
+
+It did the same by mouse at 390 and 560 pixels, and by touch at 360 and 375. It copied rightly at
+the other widths tried, including 1,000, 1,024 and 1,440. Two more presses are lost in the same
+project, and both work if Enter comes first:
+
+- At 1,440 pixels, type "Pier 9" as the project's name, and press the Tidewater Labs tab. That
+  project should open, but Pier 9 stays open.
+- At 1,280 by 900, open Foundation first's Zoning review, type 90 as its first review's days, and
+  press "Needed to break ground". It should be unticked, but stays ticked.
+
+### What else was tried
+
+- **What's only tested,** against a separate model, on 200 generated projects with filing dates at
+  the ends of months and years. The bars, month marks, deadline line, reviews' dates and longest
+  chains all matched. So did which parts of a score are rounded the other way, the hint, the sums,
+  and the copied dates, fees, days to spare, closest route and assumptions.
+- **Editing:** Ctrl+Z in and across fields and under dialogs, the keys in the grid and in dates,
+  searching and reordering waits, two reviews of one name, and names with markup, control
+  characters or half an emoji.
+- **The browser:** touch, Back to a page that has to load again, blocked storage, a refused
+  clipboard, plain HTTP, print and high contrast.
+- **The densest project,** with 6 routes of 100 fees and 30 reviews, each waiting on all before it.
+  With 6 further rounds, it answers a click in about 0.4 s.
+
+### For the owner to decide
+
+The brief asks for neither of these, but each could hurt a user.
+
+1. **In high contrast, the grid doesn't show which rounds are picked.** With forced colors on, the
+   picked and outlined cells look like all the others, and the timelines have no bars.
+2. **Six routes overlap in print.** At a portrait page's width, a column's days to groundbreaking
+   run over the next column's words, and the fees lose their names.
