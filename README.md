@@ -35,6 +35,10 @@ approval's $255,360 as $255,300. The other way to keep it would be a fifth line,
 An entry is saved at Enter or when you leave its field, and a date also once its eight digits are
 in. Until then, the browser asks before you close the page, though a phone's may not.
 
+A press that leaves a field saves the entry, and then acts once on what you pressed, as if Enter had
+come first. If the entry removes what you pressed, the press does nothing more. That includes a mix
+in the stress test that the entry replaces with another.
+
 ## The score
 
 A score is a weighted cost in dollars. **Lower is better,** and the lowest among the routes that are
@@ -189,6 +193,8 @@ within their limits. That's checked whenever they're changed or loaded.
 - How cost and risk are split among the lines of their sums.
 - The city's four routes, the samples, the limit of six routes, editing, saving and undo. That
   saved work outlasts a killed browser was tried by hand, and a test checks only where it's saved.
+- That a press after typing acts as if Enter had come first, for each kind of field and control, by
+  mouse and by touch.
 - All that's drawn. The page tests read the figures, the grid and the bars back from small projects
   that were worked out by hand, in site/src/rules/fixtures.tests. One more edits each sample, and
   after every move compares the page and the copied text with the proved calculations.

@@ -7,6 +7,7 @@ import widgets/tooltips
 import ./views/entries { guard_entry }
 import ./views/guide { GuideButton }
 import ./views/history_buttons { HistoryButtons, commands, run }
+import ./views/presses { watch_presses }
 import ./views/project_header { ProjectHeader }
 import ./views/project_menu { ProjectMenu }
 import ./views/ranking { Ranking }
@@ -30,6 +31,7 @@ view Page() {
   }
 
   <div
+    on.mount={watch_presses()}
     on.keydown={if @listener.press(event, commands) is some(command) { run(command) }}
     on.input={@is_typing = true}
     on.change={@is_typing = false}

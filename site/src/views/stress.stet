@@ -101,7 +101,8 @@ view RouteCell(route: Route, found: RouteStress, field: Str) {
 }
 
 view MixButton(mix: Rounds) {
-  <button class="link mix" on.click={workspace.set_rounds(mix)}>
-    {mix_name(workspace.project.rounds, mix)}
-  </button>
+  live name = mix_name(workspace.project.rounds, mix)
+
+  // Another mix is another button, so that a press can't pick one that an entry put in its place.
+  <button key={@name} class="link mix" on.click={workspace.set_rounds(mix)}>{@name}</button>
 }
