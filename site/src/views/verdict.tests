@@ -100,3 +100,36 @@ test "the safest route may score less than $100 more, or just the same" {
       + " South is safest: late in 0, for {extra} more in weighted cost.",
   ]
 }
+
+test "desks that tie for nearest share a sentence just when they'd do the same" {
+  late = "would push it past the deadline and hand the lead to"
+  tab = open_tab("/")
+  expect tab.texts(css(".tipping-point")) == [
+    "Tipping point: Zoning round 2 or Structural round 2 {late} Complete application."
+      + " Adding 1 round at every desk would leave no route that meets the deadline.",
+  ]
+  tab.click("Structural, 0 rounds")
+  expect tab.texts(css(".tipping-point"))[0].starts_with(
+    "Tipping point: Zoning round 3, Fire round 3 or Building round 3 {late} Outside review."
+      + " Structural round 2 {late} Complete application."
+  )
+}
+
+test "a tied desk that would make the winner late is said to, on the page and in the copy" {
+  late = "would push it past the deadline and hand the lead to"
+  tab = open_tab("/")
+  tab.click("Customs House Hotel")
+  expect tab.texts(css(".tipping-point"))[0].starts_with(
+    "Tipping point: Structural round 3 {late} Outside review."
+      + " Landmarks round 3 would leave no route that meets the deadline."
+  )
+  tab.click("All pass first time")
+  paragraph =
+    "Tipping point: Structural round 3 or Mechanical round 3 would hand the lead to Outside review."
+      + " Building round 3 would hand the lead to Foundation first."
+      + " Landmarks round 3 {late} Foundation first."
+      + " Adding 2 rounds at every desk {late} Foundation first."
+  expect tab.texts(css(".tipping-point")) == [paragraph]
+  tab.click("Copy recommendation")
+  expect (tab.copied() else "").contains("\n\n{paragraph}\n\n")
+}
