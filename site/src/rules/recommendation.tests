@@ -177,21 +177,38 @@ test "a tied round that sinks every route isn't passed off as a change of winner
   )
 }
 
-test "just the nearest tips are named, and each says whether it leaves a route on time" (
+// What the page would show once these rounds were picked, in the tipping point's words.
+fn result_of_picking(project: Project, rounds: Rounds) -> Text {
+  leader = compare(project, project.rounds).winner else panic("there's a winner to unseat")
+  after = compare(project, rounds)
+  winner = after.winner else return "leave no route that meets the deadline"
+  late = if after.outcomes[leader].forecast.is_late() {
+    "push it past the deadline and "
+  } else {
+    ""
+  }
+
+  "{late}hand the lead to {project.routes[winner].name}"
+}
+
+test "just the nearest tips are named, each with what picking it does, in the grid's order" (
   variation: Variation,
 ) {
   project = variation.project()
-  grid = tipping_grid(project)
-  sentences = advise(project).tipping_point.split('.').list()
-  for row in grid {
-    naming = sentences.filter(sentence => sentence.contains("{row.desk.label} round"))
-    if nearest_tips(grid).has(row) and row.tips_at is some(round) {
-      expect naming.map(sentence => sentence.ends_with("leave no route that meets the deadline"))
-        == [row.winners[round] is none]
-    } else {
-      expect naming.is_empty()
-    }
+  if compare(project, project.rounds).winner is none { return }
+
+  var names_by_result = Map<Text, List<Text>>()
+  for row in nearest_tips(tipping_grid(project)) {
+    round = row.tips_at else panic("a nearest tip has a round")
+    picked = result_of_picking(project, project.rounds.setting(row.desk, round))
+    names_by_result.get_or_insert(picked, []).push("{row.desk.label} round {round}")
   }
+
+  sentences = advise(project).tipping_point.split('.').list()
+  naming =
+    sentences.filter(sentence => Desk.all.any(desk => sentence.contains("{desk.label} round")))
+  expect naming.map(sentence => Text(sentence.trim()))
+    == names_by_result.map((picked, names) => "{wording.listed(names, "or")} would {picked}")
 }
 
 test "it doesn't say that no desk changes the winner when passing first time would" {
