@@ -66,6 +66,13 @@ Scores are worked out and compared to the cent, so two that show the same needn'
   show the same but aren't equal, it's "less than $100". An exact tie for the lead "ties", and the
   safest route is then "$0 more".
 
+## The tipping point
+
+It names the desks that would change the winner in the fewest further rounds, in one sentence for
+each outcome. Desks share a sentence when the same route would win, or none would, and they agree on
+whether today's winner would be late. In a sentence they go in the grid's order, and sentences go in
+the order of their first desks.
+
 ## The stress test
 
 The grid tries one desk at a time, and the stress test tries every mix. **Further rounds** runs from
@@ -140,9 +147,9 @@ These hold for every project, in the calculations in site/src/rules.
 - **The grid has one row for each desk in use.** Each cell has the winner for that many rounds, and
   the picked cell agrees with the headline. Each row finds the first round to come that changes the
   winner, and how many rounds the lead survives. "Leads on rounds" has just the cells a route wins.
-- **The text that you copy names the winner and the nearest tipping point.** It says who would win
-  instead and whether today's winner would be late, or else that no route would be on time. If
-  several desks tie for nearest, it names them all, but the rest is proved only of the first.
+- **The text that you copy names the winner and every desk that ties for the nearest tipping
+  point.** Each of those desks is in a sentence that says what picking its round does: who would win
+  instead and whether today's winner would be late, or else that no route would be on time.
 - **It says "No single desk changes the winner" only if one route wins every cell** of the grid.
 - **If the same number of further rounds at every desk would change the winner,** it gives the
   smallest such number, and what would happen.
@@ -185,8 +192,8 @@ within their limits. That's checked whenever they're changed or loaded.
   - the winner's dates, fees, exposure and days to spare, and its lead over second place
   - the stress test's paragraph, including how much more the safest route scores
   - the route that comes closest when all are late, and the assumptions.
-- In the tipping point, what the second and later tied desks would do, the order of the desks, and
-  that no desk is named that shouldn't be. Also that two routes of one name are told apart.
+- In the tipping point, the order of the desks and the sentences, and that no desk is named where it
+  shouldn't be. Also that two routes of one name are told apart.
 - Which parts of a score are rounded the other way, and that the hint names them.
 - The amount that a day's worth starts at, and that older saved projects open with it.
 - Which reviews are marked as on the longest chain.

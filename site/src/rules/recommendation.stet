@@ -12,7 +12,8 @@ import ./tipping {
 }
 import ./wording { dollars, gap, long_date, margin }
 
-type Tip = (Desk, RoundCount)
+// A round that would change the winner. `outcome` finishes the sentence "It would …".
+data Tip { desk: Desk, round: RoundCount, outcome: Text }
 
 pub data Recommendation {
   headline: Text,
@@ -32,7 +33,7 @@ pub fn Recommendation.new(
   spec is_current = comparison == compare(project, project.rounds) and is_true_grid(project, grid)
   claim if is_current and winner_now(project) is some(leader) {
     result.headline == project.route_name(leader)
-      and opens_with_nearest_tip(result.tipping_point, project, leader)
+      and tells_the_nearest_tips(result.tipping_point, project, leader, grid)
       and names_each_nearest_tip(result.tipping_point, project)
   }
 
@@ -112,7 +113,7 @@ spec fn wins_every_cell(project: Project, leader: Size) -> Bool {
   }
 }
 
-spec fn opens_with_nearest_tip(text: Str, project: Project, leader: Size) -> Bool {
+spec fn tells_the_nearest_tips(text: Str, project: Project, leader: Size, grid: [DeskRow]) -> Bool {
   if no_desk_tips(project) {
     if wins_every_cell(project, leader) {
       return text.starts_with("No single desk changes the winner")
@@ -121,21 +122,30 @@ spec fn opens_with_nearest_tip(text: Str, project: Project, leader: Size) -> Boo
     return text.starts_with("No further round at one desk changes the winner")
   }
 
-  any desk: Desk {
-    any round: RoundCount { opens_with_tip(text, project, leader, desk, round) }
-  }
+  tips = tied_tips(project, leader, grid)
+  are_the_nearest_tips(project, leader, tips) and tells_each_outcome(text, tips)
 }
 
-spec fn opens_with_tip(
-  text: Str,
-  project: Project,
-  leader: Size,
-  desk: Desk,
-  round: RoundCount,
-) -> Bool {
-  rounds = project.rounds.setting(desk, round)
-  is_nearest_tip(project, desk, round)
-    and text.starts_with("{desk.label} round {round} would {consequence(project, leader, rounds)}.")
+// They're all the rounds that tie for nearest and no other, each with what picking it would do.
+spec fn are_the_nearest_tips(project: Project, leader: Size, tips: [Tip]) -> Bool {
+  every tip in tips {
+    is_nearest_tip(project, tip.desk, tip.round)
+      and tip.outcome == consequence(project, leader, project.rounds.setting(tip.desk, tip.round))
+  }
+    and every desk: Desk {
+      every round: RoundCount {
+        if is_nearest_tip(project, desk, round) {
+          any tip in tips { tip.desk == desk and tip.round == round }
+        }
+      }
+    }
+}
+
+// The text opens with the first tip's sentence, and has every tip's.
+spec fn tells_each_outcome(text: Str, tips: [Tip]) -> Bool {
+  not tips.is_empty()
+    and text.starts_with(sentence_for(tips, tips[0].outcome))
+    and every tip in tips { text.contains(sentence_for(tips, tip.outcome)) }
 }
 
 spec fn names_tip(text: Str, desk: Desk, round: RoundCount) -> Bool {
@@ -152,29 +162,39 @@ spec fn names_each_nearest_tip(text: Str, project: Project) -> Bool {
 }
 
 fn one_desk_tip(project: Project, leader: Size, grid: [DeskRow]) -> Text {
-  claim if is_true_grid(project, grid) { opens_with_nearest_tip(result, project, leader) }
+  claim if is_true_grid(project, grid) { tells_the_nearest_tips(result, project, leader, grid) }
   claim if is_true_grid(project, grid) { names_each_nearest_tip(result, project) }
+
+  tips = tied_tips(project, leader, grid)
+  if tips.is_empty() { no_tip(leader, grid) } else { tip_sentences(tips) }
+}
+
+fn tied_tips(project: Project, leader: Size, grid: [DeskRow]) -> List<Tip> {
+  claim if is_true_grid(project, grid) {
+    are_the_nearest_tips(project, leader, result) and result.is_empty() == no_desk_tips(project)
+  }
 
   proof {
     if is_true_grid(project, grid) { the_nearest_tips_are_the_projects(project, grid) }
   }
 
-  tips = nearest_tips(grid).filter_map(row => (row.desk, try row.tips_at))
+  tips = nearest_tips(grid).filter_map(row => {
+    round = try row.tips_at
+    outcome = consequence(project, leader, project.rounds.setting(row.desk, round))
+    Tip { desk: row.desk, round, outcome }
+  })
+
   prove every desk: Desk {
     every round: RoundCount {
       if is_true_grid(project, grid) and is_nearest_tip(project, desk, round) {
-        tips.has((desk, round))
+        any tip in tips { tip.desk == desk and tip.round == round }
       }
     }
   } by {
     no_nearest_tip_is_left_out(project, grid, desk, round)
   }
 
-  (desk, round) = tips.first() else return no_tip(leader, grid)
-
-  dead_ends =
-    tips.filter(tip => compare(project, project.rounds.setting(tip.0, tip.1)).winner is none)
-  tip_sentences(tips, consequence(project, leader, project.rounds.setting(desk, round)), dead_ends)
+  tips
 }
 
 fn no_tip(leader: Size, grid: [DeskRow]) -> Text {
@@ -186,27 +206,43 @@ fn no_tip(leader: Size, grid: [DeskRow]) -> Text {
     + " though fewer rounds could."
 }
 
-// `dead_ends` has the tips that would leave no route on time.
-fn tip_sentences(tips: [Tip], consequence_of_first: Str, dead_ends: [Tip]) -> Text {
+// No two routes have one name, so tips have the same words just when they'd do the same.
+fn tip_sentences(tips: [Tip]) -> Text {
   require not tips.is_empty()
-  claim result.starts_with("{tips[0].0.label} round {tips[0].1} would {consequence_of_first}.")
-  claim every tip in tips { names_tip(result, tip.0, tip.1) }
+  claim tells_each_outcome(result, tips)
+  claim every tip in tips { names_tip(result, tip.desk, tip.round) }
 
-  also = if dead_ends.has(tips[0]) { "also " } else { "" }
-  "{tips[0].0.label} round {tips[0].1} would {consequence_of_first}."
-    + tied_sentence(
-      tips[1..].filter(tip => dead_ends.has(tip)),
-      "{also}leave no route that meets the deadline",
-    )
-    + tied_sentence(tips[1..].filter(tip => not dead_ends.has(tip)), "also change the winner")
+  sentences = tips.map(tip => sentence_for(tips, tip.outcome))
+  text = without_repeats(sentences)
+  prove every at, tip in tips { names_tip(text, tip.desk, tip.round) } by {
+    prove names_tip(sentences[at], tip.desk, tip.round) and text.contains(sentences[at])
+  }
+
+  text
 }
 
-fn tied_sentence(tips: [Tip], outcome: Str) -> Text {
-  claim every tip in tips { names_tip(result, tip.0, tip.1) }
+fn without_repeats(sentences: [Text]) -> Text {
+  require not sentences.is_empty()
+  claim result.starts_with(sentences[0])
+  claim every sentence in sentences { result.contains(sentence) }
 
-  if tips.is_empty() { return "" }
-  names = tips.map(tip => "{tip.0.label} round {tip.1}")
-  " {wording.listed(names, "or")} would {outcome}."
+  var text = sentences[0]
+  for at in 1..sentences.size {
+    if not sentences[..at].has(sentences[at]) { text.add(" {sentences[at]}") }
+  }
+
+  text
+}
+
+fn sentence_for(tips: [Tip], outcome: Str) -> Text {
+  claim result.ends_with(" would {outcome}.")
+  claim every tip in tips {
+    if tip.outcome == outcome { names_tip(result, tip.desk, tip.round) }
+  }
+
+  alike = tips.filter(tip => tip.outcome == outcome)
+  names = alike.map(tip => "{tip.desk.label} round {tip.round}")
+  "{wording.listed(names, "or")} would {outcome}."
 }
 
 fn every_desk_tip(project: Project, leader: Size) -> Text {

@@ -25,8 +25,7 @@ test "desks that tie for the nearest tipping point are all named" {
     "It meets the deadline with 5 days to spare. No other route does."
   )
   expect advice.tipping_point.starts_with(
-    "Zoning round 1 would leave no route that meets the deadline."
-      + " Structural round 1 would also leave no route that meets the deadline."
+    "Zoning round 1 or Structural round 1 would leave no route that meets the deadline."
   )
 }
 
@@ -122,8 +121,8 @@ test "three desks can tie for the nearest tipping point" {
   }
 
   expect advise(project).tipping_point
-    == "Zoning round 1 would leave no route that meets the deadline."
-      + " Structural round 1 or Fire round 4 would also leave no route that meets the deadline."
+    == "Zoning round 1, Structural round 1 or Fire round 4"
+      + " would leave no route that meets the deadline."
       + " Adding 1 round at every desk would leave no route that meets the deadline."
 }
 
