@@ -1,4 +1,4 @@
-import test_tabs { BrowserTab, css }
+import test_tabs { BrowserTab, css, open_tab }
 import ../helpers { enter, open_project }
 import ../rules/fixtures { depot }
 
@@ -71,6 +71,32 @@ test "a new review opens on the city's terms" {
   tab.click("Public works review")
   expect tab.value("Days for the first review") == "42"
   expect figures_of_steady(tab)[0] == "$12,600"
+}
+
+test "a review that's added where none is ticked comes unticked, so a late route stays late" {
+  tab = open_tab("/")
+  tab.click("Customs House Hotel")
+  tab.click("Structural, 3 rounds")
+  for name in tab.texts(css(".route-a .review b")) {
+    tab.click("{name}, route A")
+    tab.click("Needed to break ground")
+  }
+
+  expect tab.texts(css(".route-a .standing")) == ["Out, 11 days late"]
+  tab.click("Add a review to Complete application")
+  tab.click("Fire review")
+  expect tab.texts(css(".route-a .standing")) == ["Out, 11 days late"]
+  expect tab.texts(css(".route-a .figures dd"))[..2] == ["$319,460", "161 days"]
+  expect tab.texts(css(".headline")) == ["Outside review wins"]
+  expect not tab.is_checked("Needed to break ground")
+}
+
+test "a review that's added where some are ticked comes ticked" {
+  tab = open_tab("/")
+  tab.click("Add a review to Foundation first")
+  tab.click("Fire review")
+  expect tab.is_checked("Needed to break ground")
+  expect tab.texts(css(".route-b .figures dd"))[1] == "best 84 days"
 }
 
 test "reviews can be removed, down to the last" {
