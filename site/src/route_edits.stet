@@ -3,9 +3,9 @@
 import ./rules/city { Desk }
 import ./rules/filings { city_review }
 import ./rules/project { Routes }
-import ./rules/review { Review, Reviews }
+import ./rules/review { Review }
 import ./rules/route { Fee, Letter, Route }
-import ./rules/waiting { with_waits, without_review }
+import ./rules/waiting { with_review, with_waits, without_review }
 import ./workspace
 
 // The route is given the first letter that's free.
@@ -55,7 +55,7 @@ pub fn add_review(letter: Letter, desk: Desk) {
   scope = workspace.project.scope
   change_route(letter, route => {
     review = city_review(scope, route.unused_review_id(), "{desk.label} review", desk)
-    route.reviews = Reviews.of(copy route.reviews + [review]) else return
+    route.reviews = with_review(route.reviews, review) else return
   })
 }
 

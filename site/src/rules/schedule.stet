@@ -175,3 +175,21 @@ proof fn spans_never_move_forward(
     spans_never_move_forward(reviews, fewer, more, early, late, count - 1)
   }
 }
+
+// By induction on the reviews: each is timed by those before it alone.
+pub proof fn adding_reviews_moves_no_other(
+  fewer: Reviews,
+  more: Reviews,
+  rounds: Rounds,
+  count: Int,
+) {
+  require 0 <= count <= fewer.size <= more.size
+  require every at, review in fewer { more[at] == review }
+  claim every at in 0..count {
+    Schedule(more, rounds).spans[at] == Schedule(fewer, rounds).spans[at]
+  }
+
+  if count > 0 {
+    adding_reviews_moves_no_other(fewer, more, rounds, count - 1)
+  }
+}

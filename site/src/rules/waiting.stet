@@ -1,5 +1,10 @@
-// Changes to which reviews wait on which.
+// Changes to which reviews a route has, and to which wait on which.
+import ./comparison { misses_deadline }
+import ./project { Project }
 import ./review { Review, Reviews }
+import ./rounds { Rounds }
+import ./route { Route }
+import ./schedule { Schedule, adding_reviews_moves_no_other }
 
 // The reviews that this one could wait on without making a circle.
 pub fn possible_waits(reviews: Reviews, id: Int) -> List<Review> {
@@ -68,4 +73,29 @@ pub fn without_review(reviews: Reviews, id: Int) -> Reviews? {
   }
 
   Reviews.of(rest)
+}
+
+// Returns none if the route has no room for it.
+pub fn with_review(reviews: Reviews, added: Review) -> Reviews? {
+  Reviews.of(copy reviews + [added])
+}
+
+pub proof fn adding_a_review_never_helps_a_route(
+  project: Project,
+  route: Route,
+  rounds: Rounds,
+  added: Review,
+  reviews: Reviews,
+) {
+  require with_review(route.reviews, added) == reviews
+
+  spec before = Schedule(route.reviews, rounds)
+  spec after = Schedule(reviews, rounds)
+  claim every at, span in before.spans { after.spans[at] == span }
+  claim before.groundbreaking <= after.groundbreaking and before.approval <= after.approval
+  claim if misses_deadline(project, route, rounds) {
+    misses_deadline(project, Route { ..route, reviews }, rounds)
+  }
+
+  adding_reviews_moves_no_other(route.reviews, reviews, rounds, route.reviews.size)
 }
