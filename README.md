@@ -25,7 +25,8 @@ approval's $255,360 as $255,300. The other way to keep it would be a fifth line,
 1. Open a sample, or start your own from **Projects**. Set the filing date, the hard deadline, the
    four weights and what a day is worth.
 2. In each route's column, edit its fees and its redesign exposure. Open a review to change its
-   days, its fees and what it waits on.
+   days, its fees and what it waits on. A new review comes with "Needed to break ground" ticked,
+   unless none of the route's is. Then it comes unticked, so that they all still count.
 3. In the grid, pick how many correction rounds each desk asks for. Each cell shows who would win
    on that round, and an outlined cell is the first round to come that changes the winner.
 4. In the stress test, see how each route fares if further rounds fall at any mix of desks.
@@ -118,6 +119,8 @@ These hold for every project, in the calculations in site/src/rules.
 - **Another correction round never brings a route's date forward:** not a review's start or end, not
   groundbreaking and not final approval. Nor does it lower the route's cost, risk or score, or put a
   late route on time. A new winner may well have earlier dates than the old one.
+- **Adding a review never brings a route's dates forward, or puts a late route on time.** The
+  reviews that it already had keep their dates.
 - **A route that misses the deadline can't win, under any weights.** There's a winner unless all are
   late. Days to spare run from the date of the milestone that's due to the deadline.
 - **Changing what a review waits on loses no review.** Removing a review passes its waits on to
@@ -197,6 +200,7 @@ within their limits. That's checked whenever they're changed or loaded.
 - Which parts of a score are rounded the other way, and that the hint names them.
 - The amount that a day's worth starts at, and that older saved projects open with it.
 - Which reviews are marked as on the longest chain.
+- That a new review is accepted, and that it comes ticked when another is.
 - How cost and risk are split among the lines of their sums.
 - The city's four routes, the samples, the limit of six routes, editing, saving and undo. That
   saved work outlasts a killed browser was tried by hand, and a test checks only where it's saved.

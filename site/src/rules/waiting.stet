@@ -75,9 +75,12 @@ pub fn without_review(reviews: Reviews, id: Int) -> Reviews? {
   Reviews.of(rest)
 }
 
-// Returns none if the route has no room for it.
+// While no review is marked as needed to break ground, they all count, and marking the new one
+// would let the rest off. So it's marked just if another is. Returns none if the route has no room
+// for it.
 pub fn with_review(reviews: Reviews, added: Review) -> Reviews? {
-  Reviews.of(copy reviews + [added])
+  gates_ground = reviews.any(review => review.gates_ground)
+  Reviews.of(copy reviews + [Review { ..added, gates_ground }])
 }
 
 pub proof fn adding_a_review_never_helps_a_route(
