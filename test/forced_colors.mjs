@@ -55,13 +55,61 @@ async function faultsInCanneryRow(tab) {
   ].flat()
 }
 
+// Each key's entries: the name, the sample in the key, and all that it stands for on the page.
+const keys = [
+  [
+    ["Picked", ".marks .is-now", "label.cell.is-now"],
+    ["Winner changes", ".marks .is-tip", "label.cell.is-tip"],
+  ],
+  [
+    ["To groundbreaking", ".legend :first-child > .swatch:not(.first-pass)", ".to-ground"],
+    ["To final approval", ".swatch.pale:not(.first-pass)", ".to-approval"],
+    ["Deadline", ".swatch.line", ".deadline-line"],
+  ],
+  [
+    ["First review", ".swatch.first-pass:not(.pale)", ".is-critical .first-pass"],
+    ["Correction round", ".swatch.correction", ".review .correction"],
+    ["Off the longest chain", ".swatch.first-pass.pale", ".review:not(.is-critical) .first-pass"],
+    ["Groundbreaking", ".legend .ground-line", ".review .ground-line"],
+  ],
+]
+
+async function faultsInKey(tab, key) {
+  const samples = await read(tab, key.map(entry => entry[1]))
+  const marks = await read(tab, key.map(entry => entry[2]))
+  return key.flatMap(([name], at) => {
+    const [sample] = samples[at]
+    if (marks[at].length === 0) return `nothing on the page is "${name}"`
+    if (sample === "blank") return `"${name}" doesn't show in its key`
+    if (samples.filter(([other]) => other === sample).length > 1) {
+      return `"${name}" looks like another entry in its key`
+    }
+
+    return marks[at]
+      .filter(look => look !== sample)
+      .map(look => `"${name}" is ${sample} in its key, but ${look} on the page`)
+  })
+}
+
+async function faultsInUnmarkedCells(tab) {
+  const [cells] = await read(tab, ["label.cell:not(.is-now, .is-tip)"])
+  return cells.filter(look => look !== "blank").map(look => `an unmarked cell is ${look}`)
+}
+
 await checkSite(async tab => {
   const faults = []
   for (const scheme of ["light", "dark"]) {
     const features = { "forced-colors": "active", "prefers-color-scheme": scheme }
     await tab.emulate({ width: 1900, features })
     await tab.click("Cannery Row Apartments")
-    faults.push(...(await faultsInCanneryRow(tab)).map(fault => `In ${scheme}, ${fault}`))
+    const found = await faultsInCanneryRow(tab)
+    for (const project of ["Cannery Row Apartments", "Tidewater Labs", "Customs House Hotel"]) {
+      await tab.click(project)
+      for (const key of keys) found.push(...await faultsInKey(tab, key))
+      found.push(...await faultsInUnmarkedCells(tab))
+    }
+
+    faults.push(...found.map(fault => `In ${scheme}, ${fault}`))
   }
 
   return faults
