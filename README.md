@@ -5,7 +5,7 @@ how many rounds of plan corrections each can survive before it loses its lead. T
 Alder, its fees and review times, and the four sample projects are invented.
 
     stet run --watch    # serves the page, and prints its address
-    stet test           # needs Node 22.15 or later, and Chromium
+    stet test --scripts # needs Node 22.15 or later, and Chromium
     stet prove          # proves the rules below
     stet release        # writes the site to site/dist
 
@@ -96,6 +96,13 @@ The grid tries one desk at a time, and the stress test tries every mix. **Furthe
 
 When there's a winner, the recommendation gives its counts, any hidden tipping point, and the safest
 route if that's another, with how much more it scores at the picked rounds.
+
+## High contrast
+
+With forced colors on, a picked cell is filled, and one where the winner changes is outlined. In the
+ranking, the bar to groundbreaking is solid, and the bar to final approval is outlined. In a column,
+a first review is solid, a correction round is hatched, and a review that's off the longest chain is
+outlined.
 
 ## Limits
 
@@ -208,7 +215,8 @@ within their limits. That's checked whenever they're changed or loaded.
   mouse and by touch.
 - All that's drawn. The page tests read the figures, the grid and the bars back from small projects
   that were worked out by hand, in site/src/rules/fixtures.tests. One more edits each sample, and
-  after every move compares the page and the copied text with the proved calculations.
+  after every move compares the page and the copied text with the proved calculations. A script in
+  test/ reads the marks and their keys back from a picture with forced colors, light and dark.
 
 ## Where the brief was silent
 

@@ -7,3 +7,7 @@
   /* An entry can take the line away, and mustn't take a press on its review along with it. */
   pointer-events: none;
 }
+
+@media (forced-colors: active) {
+  .deadline-line { border-color: Highlight }
+}

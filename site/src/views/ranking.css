@@ -74,3 +74,10 @@
   .margin { grid-area: 2 / 3 }
   .lane > :global(.score) { grid-area: 2 / 4 }
 }
+
+/* With no tints to tell them apart, one bar is solid and the other is outlined. */
+@media (forced-colors: active) {
+  .swatch, .to-ground { forced-color-adjust: none; background: CanvasText; color: Canvas }
+  .swatch.pale, .to-approval { border: 1px solid CanvasText; background: none; opacity: 1 }
+  .swatch.line { background: Highlight }
+}

@@ -53,3 +53,15 @@ section { outline: 0 }
 .track .ground-line { position: absolute; transition: left 0.3s }
 
 .legend { --route: var(--muted-foreground) }
+
+/* With no tints, a review that's off the longest chain is outlined, and its hatching is finer. */
+@media (forced-colors: active) {
+  .span, .swatch { forced-color-adjust: none; --route: CanvasText; --sheet: Canvas }
+  .review:not(.is-critical) .span, .pale { opacity: 1 }
+  .review:not(.is-critical) .span > *, .pale { box-shadow: inset 0 0 0 1px CanvasText }
+  .review:not(.is-critical) .first-pass, .pale { background: none }
+
+  .review:not(.is-critical) .correction {
+    background: repeating-linear-gradient(135deg, CanvasText 0 1px, Canvas 1px 3.5px);
+  }
+}

@@ -70,3 +70,10 @@ label.cell:hover, .cell:has(:focus-visible) {
 
 .every-desk { display: flex; flex-wrap: wrap; gap: 6px }
 .every-desk button { flex: auto }
+
+/* Forced colors take away backgrounds and shadows. */
+@media (forced-colors: active) {
+  .cell.is-now { forced-color-adjust: none; background: Highlight; color: HighlightText }
+  .cell.is-tip { border: 2px solid CanvasText }
+  label.cell:hover, .cell:has(:focus-visible) { outline: 2px dotted CanvasText; outline-offset: 0 }
+}
