@@ -1,4 +1,4 @@
-import test_tabs { BrowserTab, css }
+import test_tabs { BrowserTab, css, open_tab }
 import ../helpers { enter, open_project }
 import ../rules/fixtures { depot }
 
@@ -44,4 +44,12 @@ test "a comma before the cents doesn't multiply a fee by 100" {
   enter(tab, "Permit, route B", "1,500,00")
   expect tab.is_visible("Enter whole dollars, from 0 to 999,999,999.")
   expect tab.value("Permit, route B") == "$20,000"
+}
+
+test "the largest exposure shows whole" {
+  tab = open_tab("/")
+  tab.resize(1366, 768)
+  enter(tab, "Exposure at filing, route A", "999999999")
+  expect tab.value("Exposure at filing, route A") == "$999,999,999"
+  expect not tab.overflows_horizontally("Exposure at filing, route A")
 }

@@ -1,4 +1,4 @@
-import test_tabs { css }
+import test_tabs { css, open_tab }
 import ../helpers { enter, open_project }
 import ../rules/fixtures { date, depot, three_way_depot }
 import ../rules/project { Project }
@@ -41,4 +41,22 @@ test "a route that's approved on the day of the deadline still ranks" {
 test "a lead that lasts one round is written as that round" {
   tab = open_project(three_way_depot())
   expect tab.texts(css(".route-b .leads li")) == ["Zoning 0–1", "Structural 0", "Fire 0–6"]
+}
+
+test "six routes in portrait keep their figures in their columns, and their fees' names" {
+  tab = open_tab("/")
+  for _ in 0..2 {
+    tab.click("Add a route")
+    tab.click(css("[role=menuitem]", text: "Outside review"))
+  }
+
+  // These are the widths of A4 and Letter, inside the browser's margins.
+  tab.resize(each(718, 739), 1000)
+  tab.set_printing(true)
+  expect tab.texts(css(".route-b .figures dd"))[1] == "best 84 days"
+  expect not tab.overflows_horizontally(css(".figures div"))
+  expect tab.texts(css(".route-b .fees .line"))[..2] == ["Building permit", "Early permit"]
+  expect not tab.overflows_horizontally(css(".fees :is(.line, .line > *)"))
+  expect tab.value("Building permit, route B") == "$124,800"
+  expect tab.value("Early permit, route B") == "$21,600"
 }
