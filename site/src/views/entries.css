@@ -8,3 +8,6 @@ input {
   font-size: 13px;
   text-align: right;
 }
+
+/* It's as wide as its amount needs. A browser that can't do that gives it room for the largest. */
+.dollars { field-sizing: content; width: auto; max-width: 14ch }

@@ -27,7 +27,13 @@ pub view DollarField(amount: Dollars, limit: Dollars = 999_999_999, on.enter: Do
     toasts.show("Enter whole dollars, from 0 to {limit.with_commas()}.", kind: :error)
   }
 
-  <input inputmode="numeric" value="${amount.with_commas()}" on.change={enter(value)} .../>
+  <input
+    class="dollars"
+    inputmode="numeric"
+    value="${amount.with_commas()}"
+    on.change={enter(value)}
+    ...
+  />
 }
 
 pub view DayField(days: Days, on.enter: Days, ...input) {

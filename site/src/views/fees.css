@@ -1,18 +1,18 @@
 section { outline: 0 }
-.line { position: relative; display: flex; align-items: center; gap: 2px; min-height: 26px }
+.line { display: flex; align-items: center; gap: 2px; min-height: 26px }
 .line > :first-child { flex: 1 }
 .quiet { margin-inline: -5px 20px; font-size: inherit }
-.line .amount { flex: none; width: 80px }
+.line .amount { flex: none; min-width: 80px }
 .subtotal { padding-right: 5px }
 
 /* The name makes room for this button, which mustn't move as it appears or a click would miss it. */
 .remove {
-  position: absolute;
-  right: 82px;
   display: grid;
+  flex: none;
   place-items: center;
   width: 18px;
   height: 24px;
+  margin-left: -20px;
   color: var(--muted-foreground);
 }
 

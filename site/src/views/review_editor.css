@@ -17,7 +17,14 @@
 
 label { font-size: 12px; font-weight: 400 }
 
-.terms { display: grid; grid-template-columns: 32px 1fr 1fr; align-items: center; gap: 3px 4px }
+/* Two of the largest amounts wouldn't fit side by side, so they share a column. */
+.terms {
+  display: grid;
+  grid-template-columns: 1fr 36px minmax(74px, auto);
+  align-items: center;
+  gap: 3px 4px;
+}
+
 .terms small { font-size: 11px; color: var(--muted-foreground); text-align: right }
 .two-wide { grid-column: span 2 }
 

@@ -24,30 +24,30 @@ pub view ReviewEditor(route: Route, review: Review) {
       for desk in Desk.all { <option value={desk.name}>"{desk.label} desk"</option> }
     </select>
     <div class="terms">
-      <span></span><small>"First review"</small><small>"Each round"</small>
-      <span>"Days"</span>
+      <span></span><small>"Days"</small><small>"Fee"</small>
+      <span>"First review"</span>
       <DayField
         aria-label="Days for the first review"
         days={review.first_days}
         on.enter={change(it => it.first_days = value)}
       />
-      <DayField
-        aria-label="Days for each round"
-        days={review.round_days}
-        on.enter={change(it => it.round_days = value)}
-      />
-      <span>"Fee"</span>
       <DollarField
         aria-label="Fee for the first review"
         amount={review.fee}
         on.enter={change(it => it.fee = value)}
+      />
+      <span>"Each round"</span>
+      <DayField
+        aria-label="Days for each round"
+        days={review.round_days}
+        on.enter={change(it => it.round_days = value)}
       />
       <DollarField
         aria-label="Fee for each round"
         amount={review.round_fee}
         on.enter={change(it => it.round_fee = value)}
       />
-      <span class="two-wide">"Redesign exposure"</span>
+      <span class="two-wide">"Redesign exposure for each round"</span>
       <DollarField
         aria-label="Exposure for each round"
         amount={review.round_exposure}

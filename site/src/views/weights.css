@@ -10,7 +10,13 @@ label {
 
 input { width: 100%; height: 22px; min-height: 0; margin: 0 }
 b { text-align: right }
-.day-worth { display: grid; grid-template-columns: 1fr 96px; align-items: center; margin-top: 4px }
+
+.day-worth {
+  display: grid;
+  grid-template-columns: 1fr minmax(96px, auto);
+  align-items: center;
+  margin-top: 4px;
+}
 
 /* The look would give each of a label's parts a row of its own. */
 label > * { grid-column: auto }
