@@ -97,7 +97,11 @@ The grid tries one desk at a time, and the stress test tries every mix. **Furthe
 When there's a winner, the recommendation gives its counts, any hidden tipping point, and the safest
 route if that's another, with how much more it scores at the picked rounds.
 
-## High contrast
+## Printing and high contrast
+
+On portrait Letter or A4, nothing overlaps, and figures and names are whole. Names wrap, and the
+columns that don't fit across the sheet take another row. On screen, a field grows to fit its
+amount.
 
 With forced colors on, a picked cell is filled, and one where the winner changes is outlined. In the
 ranking, the bar to groundbreaking is solid, and the bar to final approval is outlined. In a column,
@@ -217,6 +221,8 @@ within their limits. That's checked whenever they're changed or loaded.
   that were worked out by hand, in site/src/rules/fixtures.tests. One more edits each sample, and
   after every move compares the page and the copied text with the proved calculations. A script in
   test/ reads the marks and their keys back from a picture with forced colors, light and dark.
+  Another checks that no word in print and no amount in a field is cut off or overlapped. It can't
+  see where the sheets break, so that was looked at by hand, in PDFs from Chromium.
 
 ## Where the brief was silent
 

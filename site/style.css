@@ -90,8 +90,14 @@ input.quiet:is(:hover, :focus) { border-color: var(--input); background: var(--s
   font: 700 12px/1 var(--font-sans);
 }
 
+/* A field can't wrap, so on paper each quiet one gives way to the same name as plain words. */
+.printed-name { display: none }
+
 @media print {
   * { print-color-adjust: exact }
+  input.quiet { display: none }
+  .printed-name { display: block }
+  .printed-name, .clipped { overflow: visible; overflow-wrap: anywhere; white-space: normal }
 }
 
 @media (prefers-reduced-motion: reduce) {

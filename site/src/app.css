@@ -51,3 +51,8 @@ main {
   main { grid-template-columns: 380px minmax(0, 1fr) }
   .controls { position: sticky; top: 12px; max-height: calc(100dvh - 24px); overflow-y: auto }
 }
+
+@media print {
+  .project-tabs { flex-wrap: wrap; overflow: visible; overflow-wrap: anywhere }
+  .project-tabs > :global(*) { flex: initial; height: auto; white-space: normal }
+}

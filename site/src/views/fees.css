@@ -20,3 +20,9 @@ section { outline: 0 }
   .line:not(:hover, :focus-within) .remove { opacity: 0 }
   .line:not(:hover, :focus-within) .quiet { margin-right: 0 }
 }
+
+@media print {
+  .line { gap: 6px; break-inside: avoid }
+  .printed-name { flex: 1 }
+  .remove { display: none }
+}

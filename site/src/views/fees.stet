@@ -44,6 +44,7 @@ view FeeLine(letter: Letter, fee: Fee) {
       value={fee.name}
       on.change={route_edits.change_fee(letter, fee.id, it => it.name = copy value)}
     />
+    <span class="printed-name">{@name}</span>
     <button
       class="plain remove"
       aria-label="Remove {@name} from route {letter.label}"

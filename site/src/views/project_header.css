@@ -3,12 +3,8 @@ header, .deadline { display: flex; flex-wrap: wrap; align-items: center; gap: 8p
 .deadline { gap: 6px }
 .title { flex: 1 1 280px; min-width: 0 }
 
-.title input {
-  width: 100%;
-  max-width: 560px;
-  margin-left: -5px;
-  font: 700 24px/1.15 var(--font-heading);
-}
+.title input { width: 100%; max-width: 560px; margin-left: -5px }
+.title input, .printed-name { font: 700 24px/1.15 var(--font-heading) }
 
 label { display: flex; align-items: center; gap: 8px; white-space: nowrap }
 label input, select { width: auto; background-color: var(--sheet) }

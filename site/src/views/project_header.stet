@@ -18,6 +18,7 @@ pub view ProjectHeader() {
         value={@project.name}
         on.change={workspace.change(it => it.name = copy value)}
       />
+      <span class="printed-name">{@project.title()}</span>
       <p class="hint">
         "City of Port Alder · ${@project.scope.millions} million"
         if @project.scope.is_historic { " · historic district" }

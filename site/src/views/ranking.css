@@ -81,3 +81,14 @@
   .swatch.pale, .to-approval { border: 1px solid CanvasText; background: none; opacity: 1 }
   .swatch.line { background: Highlight }
 }
+
+/* Lanes are moved by their own height, so they all grow with the longest name, on one sheet. */
+@media print {
+  section { break-inside: avoid }
+  .lanes { grid-auto-rows: 1fr }
+  .lane { height: auto; min-height: 44px }
+}
+
+@media print and (width < 804px) {
+  .lane { grid-template-rows: minmax(42px, auto) 33px }
+}

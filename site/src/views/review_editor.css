@@ -30,3 +30,8 @@ label { font-size: 12px; font-weight: 400 }
 
 .editor :global(:is(.multi-select, .multi-select input, .chip)) { font-size: 12px }
 .editor :global(.multi-select input) { flex-basis: 100% }
+
+/* The name is just above, where it can wrap. */
+@media print {
+  .editor > input { display: none }
+}

@@ -1,6 +1,6 @@
 section { outline: 0 }
 
-.review { margin-inline: -6px; border-radius: 5px }
+.review { margin-inline: -6px; border-radius: 5px; break-inside: avoid }
 .review:hover, .is-open { background: var(--paper) }
 
 .review > button {

@@ -20,15 +20,15 @@
 }
 
 header div { display: flex; align-items: center; gap: 3px }
-header input { flex: 1; font-size: 14px; font-weight: 700 }
+header input, .printed-name { flex: 1; font-size: 14px; font-weight: 700 }
 .standing { flex: 1 }
 .score-line { flex-wrap: wrap; justify-content: space-between }
 .is-winner > header { background: color-mix(in srgb, var(--route) 11%, var(--sheet)) }
 .is-winner .standing { font-weight: 700; color: var(--route) }
 
-.figures div { display: flex; justify-content: space-between; gap: 6px; line-height: 22px }
+.figures div { display: flex; flex-wrap: wrap; gap: 0 6px; line-height: 22px }
 .figures dt { color: var(--muted-foreground) }
-.figures dd { white-space: nowrap }
+.figures dd { margin-left: auto; white-space: nowrap }
 .is-best dd { font-weight: 700 }
 .is-best small { font-size: 11px; color: var(--route) }
 
@@ -42,8 +42,15 @@ header input { flex: 1; font-size: 14px; font-weight: 700 }
   font-size: 12px;
 }
 
+/* Paper can't scroll, so the columns that don't fit take another row. */
 @media print {
-  .routes { grid-auto-columns: minmax(0, 1fr) }
+  .heading-row { break-after: avoid }
+  .routes { grid: none / repeat(auto-fit, minmax(194px, 1fr)); overflow: visible }
+
+  /* A shared row doesn't grow when it's split between sheets, so its end would cover the next. */
+  .route { display: block; grid-row: auto; box-shadow: 1px 0 var(--rule); break-inside: avoid }
+  .route + .route { border-left: 0 }
+  .printed-name { padding-left: 4px }
   .score-line :global(.score) { padding: 0; background: none; font-size: 12px }
   .score-line :global(.score svg) { display: none }
 }

@@ -58,6 +58,7 @@ view RouteColumn(
           value={route.name}
           on.change={route_edits.change_route(route.letter, it => it.name = copy value)}
         />
+        <span class="printed-name">{route.title()}</span>
       </div>
       <div>
         <span class="standing" class.late={outcome.forecast.is_late()}>

@@ -28,3 +28,10 @@ select { width: auto }
   .stress-table :global(tr > :not(:first-child)) { padding-left: 6px }
   .mix { justify-content: start; min-width: 136px }
 }
+
+/* On paper the rows never turn into cards, so all eight columns have to fit. */
+@media print {
+  .stress-table :global(tr > *) { padding-inline: 3px; font-size: 11px; white-space: normal }
+  .stress-table :global(tr > :nth-child(4)) { padding-left: 14px }
+  .mix { min-width: 0; font-size: inherit }
+}
