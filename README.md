@@ -12,14 +12,6 @@ Alder, its fees and review times, and the four sample projects are invented.
 It's written in Stet, whose pages are experimental, and has been tried only in Chromium. It has no
 server, and keeps your projects in the browser.
 
-## A question for the owner
-
-**May a part of a score be rounded the other way, so that the parts add up?** The ticket on rounding
-asks for every line to the nearest $100, and the brief says that every score opens into parts that
-add up to it. Often both can't hold. In Cannery Row Apartments, Foundation first scores $843,600,
-and its parts' nearest $100s come to $843,700. The page keeps the brief's rule, and shows Final
-approval's $255,360 as $255,300. The other way to keep it would be a fifth line, for rounding.
-
 ## Using it
 
 1. Open a sample, or start your own from **Projects**. Set the filing date, the hard deadline, the
