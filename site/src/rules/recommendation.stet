@@ -212,15 +212,10 @@ fn tip_sentences(tips: [Tip]) -> Text {
   claim tells_each_outcome(result, tips)
   claim every tip in tips { names_tip(result, tip.desk, tip.round) }
 
-  sentences = tips.map(tip => sentence_for(tips, tip.outcome))
-  text = without_repeats(sentences)
-  prove every at, tip in tips { names_tip(text, tip.desk, tip.round) } by {
-    prove names_tip(sentences[at], tip.desk, tip.round) and text.contains(sentences[at])
-  }
-
-  text
+  without_repeats(tips.map(tip => sentence_for(tips, tip.outcome)))
 }
 
+// Joins the sentences, each at its first place.
 fn without_repeats(sentences: [Text]) -> Text {
   require not sentences.is_empty()
   claim result.starts_with(sentences[0])
