@@ -72,6 +72,7 @@ const kinds_of_control: List<Text> = [
   "Fire, 2 rounds",
   "Undo",
   "Projects",
+  "Further rounds",
   "Add a route",
   "More for route A",
   "Exposure at filing, route A",
