@@ -3,17 +3,12 @@ import test_tabs { BrowserTab, css, open_tab }
 import ./helpers { enter, open_project }
 import ./rules/city { Desk }
 import ./rules/comparison { compare }
-import ./rules/fixtures { date, depot, steady, thirty_day_route }
+import ./rules/fixtures { Sample, advise, date, depot, sample_project, steady, thirty_day_route }
 import ./rules/project { Project }
-import ./rules/recommendation { Recommendation }
 import ./rules/review { Review }
 import ./rules/rounds { RoundCount }
 import ./rules/route { Letter, Route }
-import ./rules/samples { sample_projects }
 import ./rules/score { DayWorth, Measure, Weight }
-import ./rules/stress as stress_rules { StressTest }
-import ./rules/tipping { tipping_grid }
-import ./rules/trial { run_trials }
 import ./rules/wording { long_date }
 
 with test_tabs
@@ -222,15 +217,8 @@ fn expect_grid_shown(tab: BrowserTab, project: Project) {
 }
 
 fn expect_advice_copied(tab: BrowserTab, project: Project) {
-  grid = tipping_grid(project)
-  advice = Recommendation(
-    project,
-    compare(project, project.rounds),
-    grid,
-    StressTest(project, grid, run_trials(project)),
-  )
   tab.click("Copy recommendation")
-  expect tab.copied() == advice.message(project)
+  expect tab.copied() == advise(project).message(project)
   expect tab.texts(css(".verdict .letter")).join("")
     == (winning_route(project)?.letter.label else "")
 }
@@ -238,10 +226,10 @@ fn expect_advice_copied(tab: BrowserTab, project: Project) {
 // No claim says what a view draws, or that it gives the rules the open project. This does.
 test "after each move, the page shows what the proved rules work out" {
   set_time_limit(120s)
-  sample = each(0..4)
-  var project = copy sample_projects(date("2027-11-15"))[sample]
+  sample = each(Sample.all)
+  var project = sample_project(sample, filed_on: "2027-11-15")
   tab = open_project(project)
-  for move in moves_for(u64(sample)) {
+  for move in moves_for(u64(Int(sample))) {
     make_move(tab, edit project, move)
     expect_routes_shown(tab, project)
     expect_grid_shown(tab, project)

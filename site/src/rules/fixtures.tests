@@ -1,15 +1,37 @@
-// A project that's small enough to work out by hand, and ways to generate routes and projects.
+// What the tests share: the samples, projects that are small enough to work out by hand, and ways
+// to generate routes and projects.
 import time { Date }
 import ./city { Desk, Dollars }
 import ./comparison { compare }
 import ./project { PlanDate, Project }
+import ./recommendation { Recommendation }
 import ./review { Review, Reviews, max_reviews }
 import ./rounds { Rounds }
 import ./route { Fee, Letter, Route }
 import ./samples { sample_projects }
 import ./score { Weights }
+import ./stress { StressTest }
+import ./tipping { tipping_grid }
+import ./trial { run_trials }
 
 pub fn date(text: Str) -> PlanDate { Date.parse(text) else panic("{text} isn't a date") }
+
+pub fn advise(project: Project) -> Recommendation {
+  grid = tipping_grid(project)
+  Recommendation(
+    project,
+    compare(project, project.rounds),
+    grid,
+    StressTest(project, grid, run_trials(project)),
+  )
+}
+
+// They're in the order of `sample_projects`.
+pub type Sample = cannery_row | tidewater_labs | customs_house | ferry_street
+
+pub fn sample_project(sample: Sample, filed_on: Str = "2027-03-01") -> Project {
+  sample_projects(date(filed_on))[Int(sample)]
+}
 
 // Zoning takes 20 days, and then structural 40 with fire's 10 beside it. It costs $10,000.
 pub fn steady() -> Route {
@@ -185,10 +207,10 @@ pub fn sketched_route(first: Sketch, rest: [Sketch]) -> Route {
 }
 
 // A sample with other rounds and weights. Any deadline is soon after its quickest route ends.
-pub data Variation { sample: u8, rounds: Rounds, weights: Weights, spare_days: u8? }
+pub data Variation { sample: Sample, rounds: Rounds, weights: Weights, spare_days: u8? }
 
 pub fn Variation.project(self) -> Project {
-  sample = sample_projects(date("2027-03-01"))[@sample % 4]
+  sample = sample_project(@sample)
   quickest = compare(Project { ..sample, deadline: none }, @rounds).best.approval
   var project = Project {
     ..sample,

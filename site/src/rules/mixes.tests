@@ -1,5 +1,4 @@
-import ./fixtures { date, depot }
-import ./samples { sample_projects }
+import ./fixtures { Sample, depot, sample_project }
 
 fn names(project: Project) -> List<Text> {
   all_mixes(project).map(mix => mix_name(project.rounds, mix))
@@ -26,15 +25,15 @@ test "no mix goes past round 6, or changes a desk that isn't in use" {
   expect all_mixes(Project { ..depot(), rounds }) == [rounds, rounds.setting(:structural, 6)]
 }
 
-fn count_mixes(sample: Int, further_rounds: Int) -> Int {
-  all_mixes(Project { ..sample_projects(date("2027-03-01"))[sample], further_rounds }).size
+fn count_mixes(sample: Sample, further_rounds: Int) -> Int {
+  all_mixes(Project { ..sample_project(sample), further_rounds }).size
 }
 
 // Customs House Hotel uses seven desks, and two of them can't take six more rounds.
 test count_mixes {
-  0, 2 => 28
-  2, 2 => 36
-  2, 3 => 120
-  2, 6 => 1_714
-  3, 1 => 7
+  :cannery_row, 2   => 28
+  :customs_house, 2 => 36
+  :customs_house, 3 => 120
+  :customs_house, 6 => 1_714
+  :ferry_street, 1  => 7
 }

@@ -1,23 +1,11 @@
 import ./fixtures {
-  Variation, date, depot, one_route_project, steady, ten_day_review, thirty_day_route,
-  three_way_depot, zoning_then_fire,
+  Sample, Variation, advise, date, depot, one_route_project, sample_project, steady, ten_day_review,
+  thirty_day_route, three_way_depot, zoning_then_fire,
 }
 import ./review { Review }
 import ./route { Route }
-import ./samples { sample_projects }
 import ./score { Weights }
 import ./tipping { tipping_grid }
-import ./trial { run_trials }
-
-fn advise(project: Project) -> Recommendation {
-  grid = tipping_grid(project)
-  Recommendation(
-    project,
-    compare(project, project.rounds),
-    grid,
-    StressTest(project, grid, run_trials(project)),
-  )
-}
 
 test "desks that tie for the nearest tipping point are all named" {
   advice = advise(Project { ..depot(), deadline: date("2027-04-15") })
@@ -245,20 +233,21 @@ test "whatever the routes are called, each has one name of its own in every sent
   expect late.tipping_point.ends_with("put {advice.headline} on time.")
 }
 
-fn stress_of_sample(at: Int, further_rounds: Int) -> Text {
-  project = Project { ..sample_projects(date("2027-03-01"))[at], further_rounds }
+fn stress_of_sample(sample: Sample, further_rounds: Int) -> Text {
+  project = Project { ..sample_project(sample), further_rounds }
   advise(project).stress_test else panic("each sample has a winner")
 }
 
 test "the stress test says just what applies to each sample" {
-  expect stress_of_sample(1, 2)
+  expect stress_of_sample(:tidewater_labs, 2)
     == "With up to 2 more rounds, it wins 24 of 28 mixes and is late in 0."
-  expect stress_of_sample(3, 1) == "With up to 1 more round, it wins 6 of 7 mixes."
-  expect stress_of_sample(2, 3)
+  expect stress_of_sample(:ferry_street, 1) == "With up to 1 more round, it wins 6 of 7 mixes."
+  expect stress_of_sample(:customs_house, 3)
     .ends_with("Foundation first is safest: late in 10, for $256,300 more in weighted cost.")
-  expect stress_of_sample(2, 6)
+  expect stress_of_sample(:customs_house, 6)
     .starts_with("With up to 6 more rounds, it wins 396 of 1,714 mixes and is late in 1,303.")
-  expect stress_of_sample(2, 6).ends_with("weighted cost. Mixes past round 6 aren't checked.")
+  expect stress_of_sample(:customs_house, 6)
+    .ends_with("weighted cost. Mixes past round 6 aren't checked.")
 }
 
 test "a hidden tipping point may leave no route on time" {

@@ -1,9 +1,10 @@
 import ./comparison { compare }
-import ./fixtures { date }
+import ./fixtures { Sample, date, sample_project }
 import ./tipping { nearest_tips, tipping_grid }
 
 test "each sample has its winner, and a tipping point" {
-  samples = sample_projects(date("2027-03-01"))
+  samples = Sample.all.map(sample => sample_project(sample))
+  expect samples == sample_projects(samples[0].filed_on)
   expect samples.filter_map(sample => compare(sample, sample.rounds).winner) == [1, 2, 0, 1]
   expect samples.all(sample => not nearest_tips(tipping_grid(sample)).is_empty())
 }

@@ -1,6 +1,6 @@
 import ./city { Desk }
 
-fn sample(
+fn review_taking(
   id: Int,
   desk: Desk,
   days: u8,
@@ -13,10 +13,10 @@ fn sample(
 // Structural and fire both follow zoning, and building follows the two of them.
 fn diamond() -> Reviews {
   [
-    sample(1, :zoning, 20),
-    sample(2, :structural, 30, waits_on: [1]),
-    sample(3, :fire, 15, waits_on: [1], gates_ground: false),
-    sample(4, :building, 5, waits_on: [2, 3], gates_ground: false),
+    review_taking(1, :zoning, 20),
+    review_taking(2, :structural, 30, waits_on: [1]),
+    review_taking(3, :fire, 15, waits_on: [1], gates_ground: false),
+    review_taking(4, :building, 5, waits_on: [2, 3], gates_ground: false),
   ]
 }
 
@@ -35,14 +35,16 @@ test "a correction round moves nothing until it has used up its review's slack" 
 
 test "with no review marked for groundbreaking, it waits for final approval" {
   reviews: Reviews = [
-    sample(1, :zoning, 20, gates_ground: false),
-    sample(2, :fire, 9, gates_ground: false),
+    review_taking(1, :zoning, 20, gates_ground: false),
+    review_taking(2, :fire, 9, gates_ground: false),
   ]
   expect Schedule(reviews, Rounds()).groundbreaking == 20
 }
 
 test "reviews can't wait on themselves or in a circle" {
-  expect Reviews.of([sample(1, :fire, 1, waits_on: [1])]) is none
-  expect Reviews.of([sample(1, :fire, 1, waits_on: [2]), sample(2, :fire, 1, waits_on: [1])])
-    is none
+  expect Reviews.of([review_taking(1, :fire, 1, waits_on: [1])]) is none
+  expect Reviews.of([
+    review_taking(1, :fire, 1, waits_on: [2]),
+    review_taking(2, :fire, 1, waits_on: [1]),
+  ]) is none
 }

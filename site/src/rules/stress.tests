@@ -1,9 +1,10 @@
 import ./city { Desk }
-import ./fixtures { Variation, date, one_route_project, ten_day_review, zoning_then_fire }
+import ./fixtures {
+  Variation, date, one_route_project, sample_project, ten_day_review, zoning_then_fire,
+}
 import ./mixes { mix_name }
 import ./project { FurtherRounds }
 import ./rounds { RoundCount }
-import ./samples { sample_projects }
 import ./tipping { tipping_grid }
 import ./trial { run_trials }
 
@@ -11,10 +12,8 @@ fn stress(project: Project) -> StressTest {
   StressTest(project, tipping_grid(project), run_trials(project.without_weights()))
 }
 
-fn sample(at: Int) -> Project { sample_projects(date("2027-03-01"))[at] }
-
 test "Customs House Hotel is judged by its deadline for groundbreaking" {
-  hotel = sample(2)
+  hotel = sample_project(:customs_house)
   found = stress(hotel)
   expect (found.mixes, found.dead_ends) == (36, 1)
   expect found.routes.map(route => (route.wins, route.late)) == [(31, 5), (0, 1), (2, 1), (2, 3)]
@@ -74,8 +73,8 @@ test stays_on_time {
   2, 6, 2 => "late now"
 }
 
-// What follows is a slow model, from the ticket's words. It finds mixes by adding a round at a
-// time.
+// What follows is a slow model of the stress test's rules in README.md, so it mustn't call the code
+// that it checks. It finds mixes by adding a round at a time.
 fn model_mixes(project: Project) -> List<(Int, Rounds)> {
   var mixes: List<(Int, Rounds)> = [(0, project.rounds)], latest = Set.of([project.rounds])
   for count in 1..=project.further_rounds {

@@ -1,9 +1,7 @@
 import test_tabs { css, open_tab }
 import ../helpers { open_project }
-import ../rules/fixtures { date, depot, north_and_south }
+import ../rules/fixtures { date, depot, north_and_south, one_route_project, ten_day_review }
 import ../rules/project { Project }
-import ../rules/review { Review }
-import ../rules/route { Route }
 
 with test_tabs
 
@@ -34,15 +32,7 @@ test "the round that it names does change the winner" {
 }
 
 test "a desk on round 6 with no days to spare isn't passed off as safe" {
-  fire = Review { id: 1, name: "Fire", desk: :fire, first_days: 10, round_days: 10 }
-  tab = open_project(Project {
-    id: 1,
-    name: "Depot",
-    filed_on: date("2027-03-01"),
-    deadline: date("2027-05-10"),
-    routes: [Route { letter: :a, name: "Only", fees: [], exposure: 0, reviews: [fire] }],
-  })
-
+  tab = open_project(one_route_project([ten_day_review(:fire)], "2027-05-10"))
   no_tip = "Tipping point: No single desk changes the winner by round 6."
   warned = "{no_tip} Fire is on round 6, and later rounds aren't checked."
   tab.click("Fire, 6 rounds")
