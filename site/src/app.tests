@@ -1,6 +1,6 @@
 import random
 import test_tabs { BrowserTab, css, open_tab }
-import ./helpers { enter, open_project }
+import ./helpers { enter, figures_of, open_project }
 import ./rules/city { Desk }
 import ./rules/comparison { compare }
 import ./rules/fixtures { Sample, advise, date, depot, sample_project, steady, thirty_day_route }
@@ -106,7 +106,7 @@ test "the largest project, filed on the last day, still has dates and scores" {
   tab.type("Further rounds", "6")
   expect tab.texts(css(".mix-count b")) == ["1,716 mixes"]
   for _ in 0..6 { tab.click("One more at every desk") }
-  expect tab.texts(css(".route-f .figures dd"))[2] == "best 209,790 days"
+  expect figures_of(tab, :f)[2] == "best 209,790 days"
   enter(tab, "A day is worth", "1,000,000")
   for measure in Measure.all { tab.type("{measure.label} weight", "10") }
 
@@ -180,16 +180,23 @@ fn make_move(tab: BrowserTab, edit project: Project, move: Move) {
 
 fn expect_routes_shown(tab: BrowserTab, project: Project) {
   comparison = compare(project, project.rounds)
+  on_time = comparison.outcomes.filter(outcome => not outcome.forecast.is_late())
   for place, position in comparison.ranking() {
-    route = ".route-{project.routes[position].letter.name}"
+    letter = project.routes[position].letter
+    route = ".route-{letter.name}"
     outcome = comparison.outcomes[position]
     figures = outcome.forecast.figures
     expect tab.texts(css("{route} .place"))
       == [if outcome.forecast.is_late() { "Out" } else { "{place + 1}" }]
     expect tab.texts(css("{route} .score"))
       == List.filled(2, wording.weighted_cost(outcome.score.total))
-    expect tab.texts(css("{route} .figures dd")).map(text => text.replace("best ", ""))
-      == Measure.all.map(measure => wording.figure(measure, figures.at(measure)))
+    expect figures_of(tab, letter) == Measure.all.map(measure => {
+      amount = figures.at(measure)
+      is_best = not outcome.forecast.is_late()
+        and on_time.all(rival => rival.forecast.figures.at(measure) >= amount)
+      (if is_best { "best " } else { "" }) + wording.figure(measure, amount)
+    })
+
     expect tab.attribute(css(".lane{route} .track"), "aria-label")
       == "Breaks ground {long_date(project.date_of(figures.groundbreaking))}."
         + " Final approval {long_date(project.date_of(figures.approval))}."

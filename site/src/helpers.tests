@@ -1,7 +1,13 @@
+// What the page tests share.
 import json
-import test_tabs { BrowserTab, open_tab }
+import test_tabs { BrowserTab, css, open_tab }
 import ./rules/project { Project }
+import ./rules/route { Letter }
 import ./workspace { Workspace }
+
+// Cannery Row Apartments, renamed Rope Works, as the page saved it before projects had a day's
+// worth or further rounds.
+pub const early_save: Str = embed "early_save.json"
 
 // Opens the page with just this project saved.
 pub fn open_project(project: Project) -> BrowserTab {
@@ -13,4 +19,9 @@ pub fn open_project(project: Project) -> BrowserTab {
 pub fn enter(tab: BrowserTab, field: Str, text: Str) {
   tab.type(field, text)
   tab.press("enter")
+}
+
+// A column's cost, days to groundbreaking, days to final approval and risk, as in "best 30 days".
+pub fn figures_of(tab: BrowserTab, letter: Letter) -> List<Text> {
+  tab.texts(css(".route-{letter.name} .figures dd"))
 }

@@ -1,6 +1,6 @@
 import json
 import test_tabs { TabStorageArea, css, open_blank_tab, open_tab }
-import ./helpers { enter, open_project }
+import ./helpers { early_save, enter, open_project }
 import ./rules/fixtures { depot }
 
 with test_tabs
@@ -70,12 +70,9 @@ test "projects that an earlier version saved are carried over" {
   expect tab.texts(css("[role=tab]")) == ["Depot"] and tab.is_checked("Fire, 1 round")
 }
 
-// Cannery Row Apartments, renamed, as the page saved it before projects had a day's worth.
-const saved_without_day_worth: Str = embed "saved_without_day_worth.json"
-
 test "a project that was saved without a day's worth gets one from its size" {
   tab = open_tab("/")
-  tab.store(each(TabStorageArea.local, TabStorageArea.unsent), "workspace", saved_without_day_worth)
+  tab.store(each(TabStorageArea.local, TabStorageArea.unsent), "workspace", early_save)
   tab.reload()
   expect tab.value("Project name") == "Rope Works" and tab.value("A day is worth") == "$2,400"
   expect tab.texts(css(".route .score")) == ["$948,100", "$843,600", "$968,700", "$944,200"]

@@ -1,21 +1,19 @@
-import test_tabs { BrowserTab, css, open_tab }
-import ../helpers { enter, open_project }
+import test_tabs { css, open_tab }
+import ../helpers { enter, figures_of, open_project }
 import ../rules/fixtures { depot }
 
 with test_tabs
 
-fn cost_of_quick(tab: BrowserTab) -> Text { tab.texts(css(".route-b .figures dd"))[0] }
-
 test "fees can be changed, added and removed, on one route alone" {
   tab = open_project(depot())
   enter(tab, "Permit, route B", " $25,000")
-  expect cost_of_quick(tab) == "$25,000"
+  expect figures_of(tab, :b)[0] == "$25,000"
   tab.click("Add a fee to Quick")
   expect tab.is_focused(css("#fee-b-2"))
   enter(tab, "Unnamed fee, route B", "12000")
-  expect cost_of_quick(tab) == "$37,000"
+  expect figures_of(tab, :b)[0] == "$37,000"
   tab.click("Remove Permit from route B")
-  expect cost_of_quick(tab) == "$12,000"
+  expect figures_of(tab, :b)[0] == "$12,000"
   expect tab.value("Permit, route A") == "$9,000"
 }
 
@@ -27,7 +25,7 @@ test "an amount that can't be used is turned down" {
     each("", "-5", "12.50", "lots", "1000000000", "99999999999999999999"),
   )
   expect tab.is_visible("Enter whole dollars, from 0 to 999,999,999.")
-  expect tab.value("Permit, route B") == "$20,000" and cost_of_quick(tab) == "$20,000"
+  expect tab.value("Permit, route B") == "$20,000" and figures_of(tab, :b)[0] == "$20,000"
 }
 
 test "the subtotals follow the rounds, and risk follows the exposure" {
@@ -36,7 +34,7 @@ test "the subtotals follow the rounds, and risk follows the exposure" {
   tab.click("Structural, 2 rounds")
   enter(tab, "Exposure at filing, route B", "700")
   expect tab.texts(css(".subtotal")) == ["$1,000", "$1,500", "$0", "$0", "$0", "$2,000"]
-  expect tab.texts(css(".route-b .figures dd"))[3] == "$2,700"
+  expect figures_of(tab, :b)[3] == "$2,700"
 }
 
 test "a comma before the cents doesn't multiply a fee by 100" {

@@ -18,5 +18,5 @@ test "the guide says what's rounded" with test_tabs {
   tab = open_tab("/")
   tab.click("How it works")
   expect tab.has_text(css(".guide"), "Weighted costs are shown to the nearest $100")
-  expect not tab.has_text(css(".guide"), "nothing is rounded")
+  expect tab.has_text(css(".guide"), "Fees, redesign exposure and a day's worth stay exact.")
 }

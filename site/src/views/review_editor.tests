@@ -1,12 +1,8 @@
-import test_tabs { BrowserTab, css, open_tab }
-import ../helpers { enter, open_project }
+import test_tabs { css, open_tab }
+import ../helpers { enter, figures_of, open_project }
 import ../rules/fixtures { depot }
 
 with test_tabs
-
-fn figures_of_steady(tab: BrowserTab) -> List<Text> {
-  tab.texts(css(".route-a .figures dd")).map(text => text.replace("best ", ""))
-}
 
 test "each of a review's fields feeds its own figure" {
   tab = open_project(depot())
@@ -17,9 +13,9 @@ test "each of a review's fields feeds its own figure" {
   enter(tab, "Fee for the first review", "700")
   enter(tab, "Fee for each round", "20")
   enter(tab, "Exposure for each round", "4")
-  expect figures_of_steady(tab) == ["$10,740", "71 days", "71 days", "$1,008"]
+  expect figures_of(tab, :a) == ["best $10,740", "71 days", "71 days", "best $1,008"]
   tab.click("Needed to break ground")
-  expect figures_of_steady(tab) == ["$10,740", "60 days", "71 days", "$1,008"]
+  expect figures_of(tab, :a) == ["best $10,740", "60 days", "71 days", "best $1,008"]
 }
 
 test "days that can't be used are turned down" {
@@ -50,12 +46,12 @@ test "two reviews' days are added only while one waits on the other" {
   tab.click("Frame, route A")
   tab.type("Waits on", "fi")
   tab.click(css("[role=option]", text: "Fire"))
-  expect figures_of_steady(tab)[2] == "70 days"
+  expect figures_of(tab, :a)[2] == "70 days"
   expect tab.texts(css(".route-a .waits"))
     == ["from filing", "after Zoning", "after Zoning and Fire"]
   expect tab.is_focused("Waits on")
   tab.click("Remove: Fire")
-  expect figures_of_steady(tab)[2] == "60 days"
+  expect figures_of(tab, :a)[2] == "60 days"
 }
 
 test "a wait that would make a circle isn't offered" {
@@ -70,7 +66,7 @@ test "a new review opens on the city's terms" {
   tab.click("Add a review to Steady")
   tab.click("Public works review")
   expect tab.value("Days for the first review") == "42"
-  expect figures_of_steady(tab)[0] == "$12,600"
+  expect figures_of(tab, :a)[0] == "best $12,600"
 }
 
 test "a review that's added where none is ticked comes unticked, so a late route stays late" {
@@ -86,7 +82,7 @@ test "a review that's added where none is ticked comes unticked, so a late route
   tab.click("Add a review to Complete application")
   tab.click("Fire review")
   expect tab.texts(css(".route-a .standing")) == ["Out, 11 days late"]
-  expect tab.texts(css(".route-a .figures dd"))[..2] == ["$319,460", "161 days"]
+  expect figures_of(tab, :a)[..2] == ["$319,460", "161 days"]
   expect tab.texts(css(".headline")) == ["Outside review wins"]
   expect not tab.is_checked("Needed to break ground")
 }
@@ -96,7 +92,7 @@ test "a review that's added where some are ticked comes ticked" {
   tab.click("Add a review to Foundation first")
   tab.click("Fire review")
   expect tab.is_checked("Needed to break ground")
-  expect tab.texts(css(".route-b .figures dd"))[1] == "best 84 days"
+  expect figures_of(tab, :b)[1] == "best 84 days"
 }
 
 test "reviews can be removed, down to the last" {
@@ -106,7 +102,7 @@ test "reviews can be removed, down to the last" {
     tab.click("Remove this review")
   }
 
-  expect figures_of_steady(tab)[2] == "10 days"
+  expect figures_of(tab, :a)[2] == "best 10 days"
   tab.click("Fire, route A")
   expect tab.is_disabled("Remove this review")
   tab.click("Needed to break ground")

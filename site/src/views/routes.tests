@@ -1,5 +1,5 @@
 import test_tabs { css, open_tab }
-import ../helpers { enter, open_project }
+import ../helpers { enter, figures_of, open_project }
 import ../rules/fixtures { date, depot, three_way_depot }
 import ../rules/project { Project }
 
@@ -8,10 +8,8 @@ with test_tabs
 test "each column has its route's figures, and the rounds on which it leads" {
   tab = open_project(depot())
   expect tab.texts(css(".standing")) == ["Ranks 2 of 2", "Wins"]
-  expect tab.texts(css(".route-a .figures dd"))
-    == ["best $10,000", "60 days", "60 days", "best $1,000"]
-  expect tab.texts(css(".route-b .figures dd"))
-    == ["$20,000", "best 30 days", "best 40 days", "$4,000"]
+  expect figures_of(tab, :a) == ["best $10,000", "60 days", "60 days", "best $1,000"]
+  expect figures_of(tab, :b) == ["$20,000", "best 30 days", "best 40 days", "$4,000"]
   expect tab.texts(css(".route-a .leads li")) == ["Structural 2–6"]
   expect tab.texts(css(".route-b .leads li")) == ["Zoning 0–6", "Structural 0–1", "Fire 0–6"]
 }
@@ -30,7 +28,7 @@ test "a route goes by its letter if its name is cleared" {
 
 test "no figure of a late route is called the best" {
   tab = open_project(Project { ..depot(), deadline: date("2027-03-02") })
-  expect tab.texts(css(".route-b .figures dd")) == ["$20,000", "30 days", "40 days", "$4,000"]
+  expect figures_of(tab, :b) == ["$20,000", "30 days", "40 days", "$4,000"]
 }
 
 test "a route that's approved on the day of the deadline still ranks" {
@@ -53,7 +51,7 @@ test "six routes in portrait keep their figures in their columns, and their fees
   // These are the widths of A4 and Letter, inside the browser's margins.
   tab.resize(each(718, 739), 1000)
   tab.set_printing(true)
-  expect tab.texts(css(".route-b .figures dd"))[1] == "best 84 days"
+  expect figures_of(tab, :b)[1] == "best 84 days"
   expect not tab.overflows_horizontally(css(".figures div"))
   expect tab.texts(css(".route-b .fees .line"))[..2] == ["Building permit", "Early permit"]
   expect not tab.overflows_horizontally(css(".fees :is(.line, .line > *)"))

@@ -1,5 +1,5 @@
 import test_tabs { BrowserTab, css, open_tab }
-import ../helpers { enter, open_project }
+import ../helpers { early_save, enter, open_project }
 import ../rules/city { Desk }
 import ../rules/fixtures { depot, one_route_project, ten_day_review, zoning_then_fire }
 import ../rules/project { Project }
@@ -15,12 +15,9 @@ fn row(tab: BrowserTab, number: Int) -> Text {
   tab.texts(css(".stress tbody tr:nth-child({number}) > :not(:first-child)")).join(" | ")
 }
 
-// Cannery Row Apartments, as the page saved it before projects had further rounds.
-const saved_earlier: Str = embed "../saved_without_day_worth.json"
-
 test "Cannery Row Apartments has its figures, as it comes and as it was saved earlier" {
   tab = open_tab("/")
-  if each(false, true) { tab.store(:unsent, "workspace", saved_earlier) }
+  if each(false, true) { tab.store(:unsent, "workspace", early_save) }
   tab.reload()
   expect tab.value("Further rounds") == "2" and tab.count(css("main .alert")) == 0
   expect tab.texts(css(".mix-count")) == [
