@@ -1,6 +1,6 @@
 import random
 import test_tabs { BrowserTab, css, open_tab }
-import ./helpers { enter, figures_of, open_project }
+import ./helpers { choose_for_route, enter, figures_of, open_project }
 import ./rules/city { Desk }
 import ./rules/comparison { compare }
 import ./rules/fixtures { Sample, advise, date, depot, sample_project, steady, thirty_day_route }
@@ -61,6 +61,22 @@ test "the page and a score's parts fit a phone" {
   expect not tab.overflows_horizontally(css("html"))
   tab.click(css(".lane.route-b .score"))
   expect not tab.overflows_horizontally(css(".part-lines"))
+}
+
+test "on a phone, what the grid changes comes before the weights" {
+  tab = open_tab("/")
+  tab.resize(375, 800)
+  panels: List<Text> = [
+    "Correction rounds",
+    "Recommendation",
+    "Ranking and timelines",
+    "Weights",
+    "Stress test",
+    "Routes",
+  ]
+  expect tab.count(css(".panel")) == panels.size
+  boxes = panels.map(panel => tab.bounding_box(css(".panel[aria-label='{panel}']")))
+  for at in 1..boxes.size { expect boxes[at - 1].y + boxes[at - 1].height < boxes[at].y }
 }
 
 fn right_edge(tab: BrowserTab, selector: Str) -> F64 {
@@ -171,8 +187,7 @@ fn make_move(tab: BrowserTab, edit project: Project, move: Move) {
       project.deadline = project.date_of(day)
     }
     :remove(letter) => {
-      tab.click("More for route {letter.label}")
-      tab.click("Remove this route")
+      choose_for_route(tab, letter, "Remove this route")
       project.routes = project.routes.filter(route => route.letter != letter)
     }
   }

@@ -25,3 +25,8 @@ pub fn enter(tab: BrowserTab, field: Str, text: Str) {
 pub fn figures_of(tab: BrowserTab, letter: Letter) -> List<Text> {
   tab.texts(css(".route-{letter.name} .figures dd"))
 }
+
+pub fn choose_for_route(tab: BrowserTab, letter: Letter, item: Str) {
+  tab.click("More for route {letter.label}")
+  tab.click(item)
+}

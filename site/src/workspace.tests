@@ -17,6 +17,16 @@ test "changes can be undone and redone, by the buttons or the keys" {
   expect tab.is_checked("Structural, 2 rounds")
 }
 
+test "Ctrl+Z undoes and Ctrl+Shift+Z redoes, even when nothing has the focus" {
+  tab = open_tab("/")
+  tab.click("Zoning, 2 rounds")
+  if each(false, true) { tab.click(css("h1")) }
+  tab.press("ctrl+z")
+  expect tab.texts(css(".headline")) == ["Foundation first wins"]
+  tab.press("ctrl+shift+z")
+  expect tab.texts(css(".headline")) == ["Complete application wins"]
+}
+
 test "one drag of a slider is one step" {
   tab = open_project(depot())
   for stop in [100.0, 180.0] {

@@ -17,6 +17,13 @@ test "fees can be changed, added and removed, on one route alone" {
   expect tab.value("Permit, route A") == "$9,000"
 }
 
+test "a fee that's removed leaves the cost, and its section takes the focus" {
+  tab = open_tab("/")
+  tab.click("Remove Intake from route A")
+  expect figures_of(tab, :a)[0] == "best $188,060"
+  expect tab.is_focused(css(".route-a .fees"))
+}
+
 test "an amount that can't be used is turned down" {
   tab = open_project(depot())
   enter(

@@ -1,10 +1,18 @@
-import test_tabs { BrowserTab, css }
+import test_tabs { BrowserTab, css, open_tab }
 import time { Date }
-import ../helpers { open_project }
+import ../helpers { enter, open_project }
 import ../rules/fixtures { date, depot }
 import ../rules/project { Project }
 
 with test_tabs
+
+test "a project whose name is cleared is untitled, in its tab and in the recommendation" {
+  tab = open_tab("/")
+  enter(tab, "Project name", " ")
+  expect tab.texts(css("[aria-selected=true]")) == ["Untitled project"]
+  tab.click("Copy recommendation")
+  expect (tab.copied() else "").starts_with("Untitled project: Foundation first.")
+}
 
 test "a deadline can be set, given to another milestone and cleared" {
   tab = open_project(depot())

@@ -60,6 +60,16 @@ test "a deleted project can be brought back, and the last one can't be deleted" 
   expect tab.is_disabled("Delete this project…")
 }
 
+test "it asks before deleting a project, and Cancel changes nothing" {
+  tab = open_tab("/")
+  choose(tab, "Delete this project…")
+  expect tab.is_visible("Delete Cannery Row Apartments?")
+  tab.click("Cancel")
+  expect tab.texts(css("[role=tab]"))
+    == ["Cannery Row Apartments", "Tidewater Labs", "Customs House Hotel", "Ferry Street Market"]
+  expect tab.is_disabled("Undo")
+}
+
 test "a project that's added after a deletion isn't mixed up with an older one" {
   tab = open_tab("/")
   choose(tab, "Delete this project…")

@@ -34,6 +34,14 @@ test "an entry is kept for its own review when another is opened" {
   expect tab.texts(css(".route-a .days")) == ["20 days", "40 days", "11 days"]
 }
 
+test "a review goes by its desk if its name is cleared" {
+  tab = open_tab("/")
+  tab.click("Systems, route A")
+  enter(tab, "Name of the review", " ")
+  expect tab.texts(css(".route-a .review b"))[4..] == ["Mechanical", "Life safety"]
+  expect tab.texts(css(".route-a .waits"))[5] == "after Building code and Mechanical"
+}
+
 test "moving a review to another desk gives that desk a row of the grid" {
   tab = open_project(depot())
   tab.click("Fire, route A")

@@ -1,5 +1,5 @@
 import test_tabs { BrowserTab, css, open_tab }
-import ../helpers { early_save, enter, open_project }
+import ../helpers { choose_for_route, early_save, enter, open_project }
 import ../rules/city { Desk }
 import ../rules/fixtures { depot, one_route_project, ten_day_review, zoning_then_fire }
 import ../rules/project { Project }
@@ -91,8 +91,7 @@ test "the panel follows the weights, the fees and the routes" {
   expect column(tab, 2) == ["10", "0"] and column(tab, 8) == ["$11,000", "$20,000"]
   enter(tab, "Permit, route B", "10,750")
   expect column(tab, 2) == ["9", "1"] and column(tab, 8) == ["$11,000", "$10,800"]
-  tab.click("More for route A")
-  tab.click("Remove this route")
+  choose_for_route(tab, :a, "Remove this route")
   expect tab.texts(css(".stress .letter")) == ["B"]
 
   // Only Steady went to the fire desk, so there are fewer mixes.
@@ -157,4 +156,29 @@ test "six routes with long names and mixes fit the panel, at any width" {
       expect not tab.overflows_horizontally(css(box))
     }
   }
+}
+
+// How many routes are side by side, from the top row down.
+fn routes_abreast(tab: BrowserTab) -> List<Int> {
+  boxes = tab.bounding_boxes(css(".stress-table tbody tr"))
+  boxes.group_by(box => box.y.to_fixed(0)).map((_, row) => row.size)
+}
+
+// The test's browser has no scrollbar. On a desktop, that takes this much of a window's width.
+const scrollbar = 15
+
+// At 818 pixels the panel has 48rem inside it, so this fails if data_table and stress.css come to
+// switch at different widths.
+test "the routes are cards in a narrow panel, two abreast where they fit" {
+  (width, rows, are_cards) = each(
+    (375, "1 1 1 1", true),
+    (820 - scrollbar, "2 2", true),
+    (818, "2 2", true),
+    (819, "1 1 1 1", false),
+  )
+  tab = open_tab("/")
+  tab.resize(width, 800)
+  expect routes_abreast(tab).map(count => "{count}").join(" ") == rows
+  cells = tab.bounding_boxes(css(".stress-table tbody tr:first-child > *"))
+  expect (cells[2].y > cells[1].y) == are_cards
 }

@@ -1,5 +1,5 @@
 import test_tabs { css, open_tab }
-import ../helpers { open_project }
+import ../helpers { choose_for_route, open_project }
 import ../rules/fixtures { date, depot, north_and_south, one_route_project, ten_day_review }
 import ../rules/project { Project }
 
@@ -122,4 +122,16 @@ test "a tied desk that would make the winner late is said to, on the page and in
   expect tab.texts(css(".tipping-point")) == [paragraph]
   tab.click("Copy recommendation")
   expect (tab.copied() else "").contains("\n\n{paragraph}\n\n")
+}
+
+test "with every route late, it names a route and not that route's copy" {
+  tab = open_tab("/")
+  choose_for_route(tab, :c, "Duplicate this route")
+  tab.click("Zoning, 6 rounds")
+  expect tab.value("Name of route E") == "Outside review (copy)"
+  expect tab.texts(css(".headline")) == ["No route meets the deadline"]
+  expect tab.texts(css(".verdict > p"))[..2] == [
+    "Outside review comes closest, at 48 days late.",
+    "Tipping point: Holding Zoning to 3 rounds would put Outside review on time.",
+  ]
 }
