@@ -3,6 +3,7 @@
 import ./city { Desk }
 import ./project { Project }
 import ./rounds { Rounds, max_rounds }
+import ./wording { desk_round }
 
 // The claims' own count of the rounds that a mix adds. It mustn't call `Rounds.total`.
 pub spec fn added(picked: Rounds, mix: Rounds) -> Int {
@@ -89,5 +90,5 @@ fn spreads(picked: Rounds, desks: [Desk], count: Int) -> List<Rounds> {
 
 pub fn mix_name(picked: Rounds, mix: Rounds) -> Text {
   raised = Desk.all.filter(desk => mix.at(desk) > picked.at(desk))
-  raised.map(desk => "{desk.label} round {mix.at(desk)}").join(" + ")
+  raised.map(desk => desk_round(desk, mix.at(desk))).join(" + ")
 }

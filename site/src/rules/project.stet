@@ -3,7 +3,7 @@ import json { Json }
 import time { Date }
 import ./city { Desk }
 import ./filings { Scope }
-import ./rounds { Rounds }
+import ./rounds { Rounds, max_rounds }
 import ./route { Letter, Route }
 import ./schedule { longest_route }
 import ./score { DayWorth, Weights }
@@ -87,6 +87,20 @@ pub fn Project.desks(self) -> List<Desk> {
   }
 
   Desk.all.filter(desk => @routes.any(route => route.reviews.any(review => review.desk == desk)))
+}
+
+pub spec fn Project.has_room_for(self, count: Int) -> Bool {
+  every desk: Desk {
+    if @goes_to(desk) { @rounds.at(desk) + count <= 6 }
+  }
+}
+
+// The further rounds that every desk in use has room for. Any more would take one past round 6.
+pub fn Project.rounds_left(self) -> Int {
+  claim result >= 0 and @has_room_for(result) and not @has_room_for(result + 1)
+
+  @desks().map(desk => max_rounds - @rounds.at(desk)).min()
+    else panic("a project has a route, and a route has a review")
 }
 
 pub fn Project.title(self) -> Text {

@@ -236,7 +236,7 @@ fn sentence_for(tips: [Tip], outcome: Str) -> Text {
   }
 
   alike = tips.filter(tip => tip.outcome == outcome)
-  names = alike.map(tip => "{tip.desk.label} round {tip.round}")
+  names = alike.map(tip => wording.desk_round(tip.desk, tip.round))
   "{wording.listed(names, "or")} would {outcome}."
 }
 
@@ -248,7 +248,7 @@ fn every_desk_tip(project: Project, leader: Size) -> Text {
   }
 
   (extra, rounds) = tip_at_every_desk(project) else return ""
-  runs_out = project.rounds.adding(extra, project.desks()) is none
+  runs_out = extra > project.rounds_left()
   where_added = if runs_out { "at every desk, up to round {max_rounds}," } else { "at every desk" }
   " Adding {wording.rounds(extra)} {where_added} would {consequence(project, leader, rounds)}."
 }
@@ -269,13 +269,12 @@ fn unchecked_rounds(project: Project) -> Text {
 
   desks = project.desks().filter(desk => project.rounds.at(desk) == max_rounds)
   if desks.is_empty() { return "" }
-  names = wording.listed(desks.map(desk => Text(desk.label)), "and")
+  desks_are = wording.listed_with_verb(desks.map(desk => Text(desk.label)))
   prove every desk: Desk {
-    if is_out_of_rounds(project, desk) { desks.has(desk) and names.contains(desk.label) }
+    if is_out_of_rounds(project, desk) { desks.has(desk) and desks_are.contains(desk.label) }
   }
 
-  verb = if desks.size == 1 { "is" } else { "are" }
-  " {names} {verb} on round {max_rounds}, and later rounds aren't checked."
+  " {desks_are} on round {max_rounds}, and later rounds aren't checked."
 }
 
 fn consequence(project: Project, leader: Size, rounds: Rounds) -> Text {

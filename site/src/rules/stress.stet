@@ -9,6 +9,7 @@ import ./route { Route }
 import ./score { Measure, Money }
 import ./tipping { DeskRow, is_true_grid, winner_at, winner_now }
 import ./trial { Scoring, Trial, are_true_scorings, are_true_trials, can_pick_any_mix }
+import ./wording { at_least_more, exactly_more }
 
 pub const unchecked_mixes = "Mixes past round {max_rounds} aren't checked."
 
@@ -50,7 +51,7 @@ pub fn StressTest.new(project: Project, grid: [DeskRow], trials: [Trial]) -> Str
   }
 
   claim if is_current and is_true_grid(project, grid) { is_hidden_tip(project, result.hidden_tip) }
-  claim result.is_cut_short == not has_room_for(project, project.further_rounds)
+  claim result.is_cut_short == not project.has_room_for(project.further_rounds)
 
   scorings = trials.map(trial => Scoring(project, trial))
   prove if is_current { are_true_scorings(project, trials, scorings) }
@@ -67,7 +68,7 @@ pub fn StressTest.new(project: Project, grid: [DeskRow], trials: [Trial]) -> Str
     dead_ends: scorings.count(scoring => scoring.winner is none),
     routes,
     hidden_tip: hidden_tip(project, grid, trials, scorings),
-    is_cut_short: rounds_left(project) < project.further_rounds,
+    is_cut_short: project.rounds_left() < project.further_rounds,
   }
 }
 
@@ -247,24 +248,10 @@ fn worst_score(scorings: [Scoring], position: Size) -> Money {
     else panic("adding nothing is always a mix")
 }
 
-pub spec fn has_room_for(project: Project, count: Int) -> Bool {
-  every desk: Desk {
-    if project.goes_to(desk) { project.rounds.at(desk) + count <= 6 }
-  }
-}
-
-// The further rounds that every desk in use has room for.
-fn rounds_left(project: Project) -> Int {
-  claim result >= 0 and has_room_for(project, result) and not has_room_for(project, result + 1)
-
-  project.desks().map(desk => max_rounds - project.rounds.at(desk)).min()
-    else panic("a project has a route, and a route has a review")
-}
-
 // The route is on time after this many more rounds, wherever they fall. This doesn't go by the
 // mixes, so it's false of a promise about rounds that were never tried.
 spec fn stays_on_time_for(project: Project, route: Route, count: Int) -> Bool {
-  count >= 0 and has_room_for(project, count) and every rounds: Rounds {
+  count >= 0 and project.has_room_for(count) and every rounds: Rounds {
     if adds_at_most(project, rounds, count) { not misses_deadline(project, route, rounds) }
   }
 }
@@ -279,7 +266,7 @@ spec fn is_true_leeway(project: Project, route: Route, said: Leeway) -> Bool {
     :at_least(count) => stays_on_time_for(project, route, count)
       and not is_late_after(project, route, count + 1)
       and count <= project.further_rounds
-      and (count == project.further_rounds or not has_room_for(project, count + 1))
+      and (count == project.further_rounds or not project.has_room_for(count + 1))
   }
 }
 
@@ -297,7 +284,7 @@ fn leeway(project: Project, first_late: Rounds?) -> Leeway {
   }
 
   if project.deadline is none { return :no_deadline }
-  left = rounds_left(project)
+  left = project.rounds_left()
   mix = first_late else return :at_least(min(project.further_rounds, left))
   if mix == project.rounds { return :late_now }
   survived = mix.total() - project.rounds.total() - 1
@@ -309,10 +296,8 @@ pub fn Leeway.label(self) -> Text {
   match self {
     :no_deadline => "–"
     :late_now => "late now"
-    :exactly(0) => "no more"
-    :exactly(count) => "{count} more"
-    :at_least(0) => "not checked"
-    :at_least(count) => "{count}+ more"
+    :exactly(count) => exactly_more(count)
+    :at_least(count) => at_least_more(count)
   }
 }
 

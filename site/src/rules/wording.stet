@@ -1,5 +1,6 @@
 // How figures are written. Port Alder is an American city, so they're the same in every browser.
 import time { Date }
+import ./city { Desk }
 import ./rounding { nearest_hundred }
 import ./score { Measure, Money }
 
@@ -14,6 +15,18 @@ pub fn days(count: Int) -> Text { count.with_noun("day", "days") }
 pub fn rounds(count: Int) -> Text { count.with_noun("round", "rounds") }
 
 pub fn more_rounds(count: Int) -> Text { count.with_noun("more round", "more rounds") }
+
+pub fn desk_round(desk: Desk, round: Int) -> Text { "{desk.label} round {round}" }
+
+// A lead or a deadline survives this many more rounds, and one more can end it.
+pub fn exactly_more(count: Int) -> Text {
+  if count == 0 { "no more" } else { "{count} more" }
+}
+
+// It survives this many, and what comes after them wasn't all tried.
+pub fn at_least_more(count: Int) -> Text {
+  if count == 0 { "not checked" } else { "{count}+ more" }
+}
 
 pub fn mixes(count: Int) -> Text { count.with_noun("mix", "mixes") }
 
@@ -52,6 +65,14 @@ pub fn listed(items: [Text], conjunction: Str) -> Text {
   "{items[..items.size - 1].join(", ")} {conjunction} {items[items.size - 1]}"
 }
 
+// The start of a sentence about the items, as in "Zoning is" or "Zoning and Fire are".
+pub fn listed_with_verb(items: [Text]) -> Text {
+  claim every item in items { result.contains(item) }
+
+  "{listed(items, "and")} {if items.size == 1 { "is" } else { "are" }}"
+}
+
+expect listed_with_verb(["a"]) == "a is" and listed_with_verb(["a", "b"]) == "a and b are"
 expect listed(["a"], "or") == "a" and listed(["a", "b", "c"], "or") == "a, b or c"
 expect dollars(1_234_500) == "$1,234,500"
 expect weighted_cost(1_217_832.80) == "$1,217,800" and weighted_cost(0.20) == "$0"

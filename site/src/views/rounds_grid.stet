@@ -4,6 +4,7 @@ import extra/data_table
 import ../rules/city { Desk }
 import ../rules/rounds { RoundCount, Rounds, max_rounds }
 import ../rules/tipping { DeskRow }
+import ../rules/wording
 import ../workspace
 import ./marks { LetterMark }
 
@@ -54,7 +55,7 @@ view RoundCell(row: DeskRow, round: RoundCount) {
     "No route meets the deadline"
   }
 
-  live name = "{row.desk.label}, {round.with_noun("round", "rounds")}"
+  live name = "{row.desk.label}, {wording.rounds(round)}"
 
   <label
     class="cell route-{@winner?.letter.name else "none"}"
@@ -80,12 +81,10 @@ view Survival(row: DeskRow) {
   <span class="survival" class.late={@is_last_round} class.muted={row.tips_at is none}>
     if workspace.comparison.winner is none or row.now == max_rounds {
       "–"
-    } else if @is_last_round {
-      "no more"
     } else if row.tips_at is none {
-      "{row.rounds_survived()}+ more"
+      {wording.at_least_more(row.rounds_survived())}
     } else {
-      "{row.rounds_survived()} more"
+      {wording.exactly_more(row.rounds_survived())}
     }
   </span>
 }

@@ -9,7 +9,7 @@ import ../rules/project { Project }
 import ../rules/rounding { moved_parts, rounded_part }
 import ../rules/route { Route }
 import ../rules/score { Measure, Score, multiplier }
-import ../rules/wording { dollars, figure, listed, weighted_cost }
+import ../rules/wording { dollars, figure, listed_with_verb, weighted_cost }
 import ../workspace
 import ./marks { LetterMark }
 
@@ -50,8 +50,7 @@ pub view ScoreButton(route: Route, outcome: Outcome) {
 fn moved_parts_note(score: Score) -> Text {
   names = moved_parts(score).map(measure => Text(measure.label))
   if names.is_empty() { return "" }
-  verb = if names.size == 1 { "is" } else { "are" }
-  " {listed(names, "and")} {verb} rounded the other way, so that the parts add up."
+  " {listed_with_verb(names)} rounded the other way, so that the parts add up."
 }
 
 fn number_column(field: Str, label: Str) -> data_table.Column {
