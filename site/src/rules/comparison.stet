@@ -14,8 +14,9 @@ pub data Forecast { schedule: Schedule, figures: Figures, spare_days: Int? }
 pub data Outcome { forecast: Forecast, score: Score }
 
 // A route is known by its position in the project, which is also its position in `outcomes`.
-// `best` has the figures that the columns mark as best, and plays no part in a score.
-pub data Comparison { outcomes: List<Outcome>, best: Figures, winner: Size? }
+// `best` has the figures that the columns mark as best, and plays no part in a score. It's none if
+// every route is late, as the winner is.
+pub data Comparison { outcomes: List<Outcome>, best: Figures?, winner: Size? }
 
 pub spec fn misses_deadline(project: Project, route: Route, rounds: Rounds) -> Bool {
   deadline = project.deadline else return false
@@ -83,39 +84,35 @@ fn Forecast.rank_key(self, total: Money) -> (Bool, Money, Int, Int, Int, Int) {
 }
 
 // A route that can't win doesn't set the bar for those that can.
-spec fn sets_the_bar(project: Project, route: Route, rounds: Rounds) -> Bool {
-  not misses_deadline(project, route, rounds)
-    or every other in project.routes { misses_deadline(project, other, rounds) }
-}
-
-fn best_figures(forecasts: [Forecast]) -> Figures {
-  spec is_hopeless = every forecast in forecasts { forecast.is_late() }
+fn best_figures(forecasts: [Forecast]) -> Figures? {
+  claim (result is none) == every forecast in forecasts { forecast.is_late() }
   claim every measure: Measure {
     every forecast in forecasts {
-      if is_hopeless or not forecast.is_late() {
-        result.at(measure) <= forecast.figures.at(measure)
+      if result is some(best) and not forecast.is_late() {
+        best.at(measure) <= forecast.figures.at(measure)
       }
     }
   }
 
   claim every measure: Measure {
-    forecasts.is_empty() or any forecast in forecasts {
-      (is_hopeless or not forecast.is_late()) and result.at(measure) == forecast.figures.at(measure)
+    if result is some(best) {
+      any forecast in forecasts {
+        not forecast.is_late() and best.at(measure) == forecast.figures.at(measure)
+      }
     }
   }
 
-  are_all_late = forecasts.all(forecast => forecast.is_late())
-  rivals = forecasts.filter(forecast => are_all_late or not forecast.is_late())
+  on_time = forecasts.filter(forecast => not forecast.is_late())
   Figures {
-    cost: least(rivals, :cost),
-    groundbreaking: least(rivals, :groundbreaking),
-    approval: least(rivals, :approval),
-    risk: least(rivals, :risk),
+    cost: try least(on_time, :cost),
+    groundbreaking: try least(on_time, :groundbreaking),
+    approval: try least(on_time, :approval),
+    risk: try least(on_time, :risk),
   }
 }
 
-fn least(forecasts: [Forecast], measure: Measure) -> Figure {
-  forecasts.map(forecast => forecast.figures.at(measure)).min() else 0
+fn least(forecasts: [Forecast], measure: Measure) -> Figure? {
+  forecasts.map(forecast => forecast.figures.at(measure)).min()
 }
 
 pub fn compare(project: Project, rounds: Rounds) -> Comparison {
@@ -148,19 +145,22 @@ pub fn compare(project: Project, rounds: Rounds) -> Comparison {
     every other in 0..routes.size { other == winner or result.ranks_ahead(winner, other) }
   }
 
-  // Each best figure is the least among the routes that set the bar, and is one of theirs.
+  // Each best figure is the least among the routes that are on time, and is one of theirs.
+  claim (result.best is none) == (result.winner is none)
   claim every measure: Measure {
     every at in 0..routes.size {
-      if sets_the_bar(project, routes[at], rounds) {
-        result.best.at(measure) <= result.outcomes[at].forecast.figures.at(measure)
+      if result.best is some(best) and not misses_deadline(project, routes[at], rounds) {
+        best.at(measure) <= result.outcomes[at].forecast.figures.at(measure)
       }
     }
   }
 
   claim every measure: Measure {
-    any at in 0..routes.size {
-      sets_the_bar(project, routes[at], rounds)
-        and result.best.at(measure) == result.outcomes[at].forecast.figures.at(measure)
+    if result.best is some(best) {
+      any at in 0..routes.size {
+        not misses_deadline(project, routes[at], rounds)
+          and best.at(measure) == result.outcomes[at].forecast.figures.at(measure)
+      }
     }
   }
 
@@ -393,7 +393,8 @@ spec fn weighted_sum(project: Project, figures: Figures) -> Int {
     + figures.risk * weights.risk
 }
 
-pub proof fn rounding_never_picks_the_winner(
+// This goes by the figures and the weights alone, so it doesn't trust how a score is worked out.
+pub proof fn the_winner_has_the_least_weighted_sum(
   project: Project,
   rounds: Rounds,
   winner: Size,

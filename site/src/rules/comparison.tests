@@ -27,7 +27,8 @@ test "a deadline can be for groundbreaking" {
 
 test "a late route doesn't set the best figures" {
   project = Project { ..depot(), deadline: date("2027-04-10") }
-  expect compare(project, Rounds()).best.cost == 20_000
+  expect compare(project, Rounds()).best?.cost == 20_000
+  expect compare(Project { ..project, deadline: date("2027-04-09") }, Rounds()).best is none
 }
 
 test "equal scores go to the route that's better where the weights don't look" {

@@ -211,7 +211,8 @@ pub data Variation { sample: Sample, rounds: Rounds, weights: Weights, spare_day
 
 pub fn Variation.project(self) -> Project {
   sample = sample_project(@sample)
-  quickest = compare(Project { ..sample, deadline: none }, @rounds).best.approval
+  quickest = compare(Project { ..sample, deadline: none }, @rounds).best?.approval
+    else panic("without a deadline, every route is on time")
   var project = Project {
     ..sample,
     rounds: @rounds,

@@ -89,7 +89,7 @@ view Figures(forecast: Forecast) {
   <dl class="figures">
     for measure in Measure.all {
       amount = forecast.figures.at(measure)
-      is_best = amount == workspace.comparison.best.at(measure) and not forecast.is_late()
+      is_best = workspace.comparison.best?.at(measure) == amount and not forecast.is_late()
       <div class.is-best={is_best}>
         <dt>{measure.label}</dt>
         <dd>
