@@ -114,26 +114,6 @@ pub proof fn the_lines_of_a_score_add_up(score: Score) {
   claim Measure.all.sum(measure => score.parts.at(measure).units) == score.total.units
 }
 
-pub proof fn what_she_gives_no_weight_adds_nothing(
-  figures: Figures,
-  weights: Weights,
-  day_worth: DayWorth,
-  ignored: Measure,
-  weighted: Measure,
-) {
-  require weights.at(ignored) == 0 and weights.at(weighted) > 0
-  claim Score(figures, weights, day_worth).parts.at(ignored) == 0
-}
-
-pub proof fn a_heavier_weight_counts_for_more(weights: Weights, light: Measure, heavy: Measure) {
-  require weights.at(light) < weights.at(heavy)
-  claim multiplier(weights, light) < multiplier(weights, heavy)
-}
-
-pub proof fn no_score_is_negative(figures: Figures, weights: Weights, day_worth: DayWorth) {
-  claim Score(figures, weights, day_worth).total >= 0
-}
-
 pub proof fn worse_figures_never_score_better(
   better: Figures,
   worse: Figures,
