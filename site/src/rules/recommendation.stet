@@ -4,6 +4,7 @@ import ./comparison { Comparison, compare, misses_deadline }
 import ./mixes { mix_name }
 import ./project { Project }
 import ./rounds { RoundCount, Rounds, max_rounds }
+import ./sentences { paragraph }
 import ./stress { StressTest, unchecked_mixes }
 import ./tipping {
   Cut, DeskRow, is_nearest_tip, is_true_grid, nearest_tips, no_desk_tips,
@@ -38,7 +39,7 @@ pub fn Recommendation.new(
   }
 
   claim if is_current and winner_now(project) is some(leader) {
-    result.tipping_point.ends_with(every_desk_tip(project, leader) + unchecked_rounds(project))
+    closes_with(result.tipping_point, every_desk_tip(project, leader), unchecked_rounds(project))
   }
 
   // A desk whose next round wasn't tried is never passed off as safe.
@@ -64,10 +65,12 @@ pub fn Recommendation.new(
 
   Recommendation {
     headline: project.route_name(winner),
-    summary: summary(project, comparison, winner) + lead(project, comparison, winner),
-    tipping_point: one_desk_tip(project, winner, grid)
-      + every_desk_tip(project, winner)
-      + unchecked_rounds(project),
+    summary: summary(project, comparison, winner),
+    tipping_point: paragraph([
+      one_desk_tip(project, winner, grid),
+      every_desk_tip(project, winner),
+      unchecked_rounds(project),
+    ]),
     stress_test: stress_paragraph(project, comparison, winner, stress_test),
     assumptions: assumptions(project),
   }
@@ -86,22 +89,34 @@ pub fn Recommendation.message(self, project: Project) -> Text {
 fn summary(project: Project, comparison: Comparison, winner: Size) -> Text {
   forecast = comparison.outcomes[winner].forecast
   figures = forecast.figures
-  spare = forecast.spare_days.map(days => " It meets the deadline with {margin(days)}.") else ""
-  "It breaks ground on {long_date(project.date_of(figures.groundbreaking))} and has final approval"
-    + " on {long_date(project.date_of(figures.approval))}, for {dollars(figures.cost)} in fees"
-    + " and {dollars(figures.risk)} of redesign exposure.{spare}"
+  paragraph([
+    "It breaks ground on {long_date(project.date_of(figures.groundbreaking))} and has final approval"
+      + " on {long_date(project.date_of(figures.approval))}, for {dollars(figures.cost)} in fees"
+      + " and {dollars(figures.risk)} of redesign exposure.",
+    forecast.spare_days.map(days => "It meets the deadline with {margin(days)}."),
+    lead(project, comparison, winner),
+  ])
 }
 
-fn lead(project: Project, comparison: Comparison, winner: Size) -> Text {
-  second = comparison.ranking().get(1) else return ""
-  if comparison.outcomes[second].forecast.is_late() { return " No other route does." }
+fn lead(project: Project, comparison: Comparison, winner: Size) -> Text? {
+  second = try comparison.ranking().get(1)
+  if comparison.outcomes[second].forecast.is_late() { return "No other route does." }
 
   rival = project.route_name(second)
   (ours, theirs) = (comparison.outcomes[winner].score, comparison.outcomes[second].score)
   if ours.total == theirs.total {
-    " It ties with {rival} in weighted cost."
+    "It ties with {rival} in weighted cost."
   } else {
-    " It leads {rival} by {gap(ours.total, theirs.total)} in weighted cost."
+    "It leads {rival} by {gap(ours.total, theirs.total)} in weighted cost."
+  }
+}
+
+// The text ends with whichever of these sentences there are, in this order.
+spec fn closes_with(text: Str, first: Text?, second: Text?) -> Bool {
+  match (first, second) {
+    (some(one), some(other)) => text.ends_with(" {one} {other}")
+    (some(only), none) | (none, some(only)) => text.ends_with(" {only}")
+    (none, none) => true
   }
 }
 
@@ -212,21 +227,19 @@ fn tip_sentences(tips: [Tip]) -> Text {
   claim tells_each_outcome(result, tips)
   claim every tip in tips { names_tip(result, tip.desk, tip.round) }
 
-  without_repeats(tips.map(tip => sentence_for(tips, tip.outcome)))
+  paragraph(distinct_outcomes(tips).map(outcome => some(sentence_for(tips, outcome))))
 }
 
-// Joins the sentences, each at its first place.
-fn without_repeats(sentences: [Text]) -> Text {
-  require not sentences.is_empty()
-  claim result.starts_with(sentences[0])
-  claim every sentence in sentences { result.contains(sentence) }
+fn distinct_outcomes(tips: [Tip]) -> List<Text> {
+  claim every tip in tips { result.has(tip.outcome) }
+  claim if tips.size > 0 { result.size > 0 and result[0] == tips[0].outcome }
 
-  var text = sentences[0]
-  for at in 1..sentences.size {
-    if not sentences[..at].has(sentences[at]) { text.add(" {sentences[at]}") }
+  var outcomes = List<Text>()
+  for tip in tips {
+    if not outcomes.has(tip.outcome) { outcomes.push(tip.outcome) }
   }
 
-  text
+  outcomes
 }
 
 fn sentence_for(tips: [Tip], outcome: Str) -> Text {
@@ -240,17 +253,18 @@ fn sentence_for(tips: [Tip], outcome: Str) -> Text {
   "{wording.listed(names, "or")} would {outcome}."
 }
 
-fn every_desk_tip(project: Project, leader: Size) -> Text {
+fn every_desk_tip(project: Project, leader: Size) -> Text? {
   claim match tip_at_every_desk(project) {
-    none => result == ""
-    some((extra, rounds)) => result.starts_with(" Adding {wording.rounds(extra)} at every desk")
-      and result.ends_with(" would {consequence(project, leader, rounds)}.")
+    none => result is none
+    some((extra, rounds)) => result is some(text)
+      and text.starts_with("Adding {wording.rounds(extra)} at every desk")
+      and text.ends_with(" would {consequence(project, leader, rounds)}.")
   }
 
-  (extra, rounds) = tip_at_every_desk(project) else return ""
+  (extra, rounds) = try tip_at_every_desk(project)
   runs_out = extra > project.rounds_left()
   where_added = if runs_out { "at every desk, up to round {max_rounds}," } else { "at every desk" }
-  " Adding {wording.rounds(extra)} {where_added} would {consequence(project, leader, rounds)}."
+  "Adding {wording.rounds(extra)} {where_added} would {consequence(project, leader, rounds)}."
 }
 
 spec fn is_out_of_rounds(project: Project, desk: Desk) -> Bool {
@@ -261,20 +275,20 @@ spec fn warns_of(text: Str, desk: Desk) -> Bool {
   text.contains(desk.label) and text.ends_with(" on round 6, and later rounds aren't checked.")
 }
 
-fn unchecked_rounds(project: Project) -> Text {
-  claim result.is_empty() == every desk: Desk { not is_out_of_rounds(project, desk) }
+fn unchecked_rounds(project: Project) -> Text? {
+  claim (result is none) == every desk: Desk { not is_out_of_rounds(project, desk) }
   claim every desk: Desk {
-    if is_out_of_rounds(project, desk) { warns_of(result, desk) }
+    if is_out_of_rounds(project, desk) { result is some(text) and warns_of(text, desk) }
   }
 
   desks = project.desks().filter(desk => project.rounds.at(desk) == max_rounds)
-  if desks.is_empty() { return "" }
+  if desks.is_empty() { return none }
   desks_are = wording.listed_with_verb(desks.map(desk => Text(desk.label)))
   prove every desk: Desk {
     if is_out_of_rounds(project, desk) { desks.has(desk) and desks_are.contains(desk.label) }
   }
 
-  " {desks_are} on round {max_rounds}, and later rounds aren't checked."
+  "{desks_are} on round {max_rounds}, and later rounds aren't checked."
 }
 
 fn consequence(project: Project, leader: Size, rounds: Rounds) -> Text {
@@ -301,10 +315,12 @@ fn stress_paragraph(
   winner: Size,
   found: StressTest,
 ) -> Text {
-  winners_record(project, winner, found)
-    + hidden_tip_sentence(project, winner, found)
-    + safest_sentence(project, comparison, winner, found)
-    + if found.is_cut_short { " {unchecked_mixes}" } else { "" }
+  paragraph([
+    winners_record(project, winner, found),
+    hidden_tip_sentence(project, winner, found),
+    safest_sentence(project, comparison, winner, found),
+    if found.is_cut_short { unchecked_mixes } else { none },
+  ])
 }
 
 fn winners_record(project: Project, winner: Size, found: StressTest) -> Text {
@@ -314,15 +330,16 @@ fn winners_record(project: Project, winner: Size, found: StressTest) -> Text {
     + " of {wording.mixes(found.mixes)}{late}."
 }
 
-fn hidden_tip_sentence(project: Project, winner: Size, found: StressTest) -> Text {
+fn hidden_tip_sentence(project: Project, winner: Size, found: StressTest) -> Text? {
   claim match found.hidden_tip {
-    none => result == ""
-    some(mix) => result.starts_with(" {mix_name(project.rounds, mix)} would")
-      and result.ends_with(" {consequence(project, winner, mix)}.")
+    none => result is none
+    some(mix) => result is some(text)
+      and text.starts_with("{mix_name(project.rounds, mix)} would")
+      and text.ends_with(" {consequence(project, winner, mix)}.")
   }
 
-  mix = found.hidden_tip else return ""
-  " {mix_name(project.rounds, mix)} would together {consequence(project, winner, mix)}."
+  mix = try found.hidden_tip
+  "{mix_name(project.rounds, mix)} would together {consequence(project, winner, mix)}."
 }
 
 fn safest_sentence(
@@ -330,11 +347,11 @@ fn safest_sentence(
   comparison: Comparison,
   winner: Size,
   found: StressTest,
-) -> Text {
+) -> Text? {
   safest = found.safest(comparison)
-  if safest == winner { return "" }
+  if safest == winner { return none }
   extra = gap(comparison.outcomes[winner].score.total, comparison.outcomes[safest].score.total)
-  " {project.route_name(safest)} is safest: late in {found.routes[safest].late.with_commas()},"
+  "{project.route_name(safest)} is safest: late in {found.routes[safest].late.with_commas()},"
     + " for {extra} more in weighted cost."
 }
 
@@ -387,10 +404,9 @@ fn assumptions(project: Project) -> Text {
     "only these correction rounds: {counts}"
   }
 
-  var text = "Assumes filing on {long_date(project.filed_on)}, and {rounds}."
-  if project.deadline is some(deadline) {
-    text.add(" {project.deadline_for.label} is due by {long_date(deadline)}.")
-  }
-
-  "{text} A day is valued at {dollars(project.day_worth())}."
+  paragraph([
+    "Assumes filing on {long_date(project.filed_on)}, and {rounds}.",
+    project.deadline.map(date => "{project.deadline_for.label} is due by {long_date(date)}."),
+    "A day is valued at {dollars(project.day_worth())}.",
+  ])
 }

@@ -9,6 +9,7 @@ import ../rules/project { Project }
 import ../rules/rounding { moved_parts, rounded_part }
 import ../rules/route { Route }
 import ../rules/score { Measure, Score, multiplier }
+import ../rules/sentences { paragraph }
 import ../rules/wording { dollars, figure, listed_with_verb, weighted_cost }
 import ../workspace
 import ./marks { LetterMark }
@@ -39,7 +40,7 @@ pub view ScoreButton(route: Route, outcome: Outcome) {
       <p class="hint">
         "A score is a weighted cost, and lower is better. Each multiplier is its weight ÷ 5, and "
         "a day is worth {dollars(workspace.project.day_worth())}. "
-        "Amounts are shown to the nearest $100.{moved_parts_note(outcome.score)}"
+        {paragraph(["Amounts are shown to the nearest $100.", moved_parts_sentence(outcome.score)])}
       </p>
       <Sums route={route} outcome={outcome}/>
       <footer><button on.click={@is_open = false}>"Close"</button></footer>
@@ -47,10 +48,10 @@ pub view ScoreButton(route: Route, outcome: Outcome) {
   }
 }
 
-fn moved_parts_note(score: Score) -> Text {
+fn moved_parts_sentence(score: Score) -> Text? {
   names = moved_parts(score).map(measure => Text(measure.label))
-  if names.is_empty() { return "" }
-  " {listed_with_verb(names)} rounded the other way, so that the parts add up."
+  if names.is_empty() { return none }
+  "{listed_with_verb(names)} rounded the other way, so that the parts add up."
 }
 
 fn number_column(field: Str, label: Str) -> data_table.Column {
