@@ -7,14 +7,14 @@ import ./rounds { RoundCount, Rounds, max_rounds }
 import ./sentences { paragraph }
 import ./stress { StressTest, unchecked_mixes }
 import ./tipping {
-  Cut, DeskRow, is_nearest_tip, is_true_grid, nearest_tips, no_desk_tips,
-  no_nearest_tip_is_left_out, smallest_cut, the_nearest_tips_are_the_projects, tip_at_every_desk,
-  winner_at, winner_now,
+  Cut, DeskRow, is_nearest_tip, is_true_grid, nearest_tipping_rows, no_desk_tips,
+  no_nearest_tip_is_left_out, smallest_cut, the_nearest_rows_have_the_nearest_tips,
+  tip_at_every_desk, winner_at, winner_now,
 }
 import ./wording { dollars, gap, long_date, margin }
 
-// A round that would change the winner. `outcome` finishes the sentence "It would …".
-data Tip { desk: Desk, round: RoundCount, outcome: Text }
+// A round that would change the winner. `ending` finishes the sentence "It would …".
+data Tip { desk: Desk, round: RoundCount, ending: Text }
 
 pub data Recommendation {
   headline: Text,
@@ -39,7 +39,11 @@ pub fn Recommendation.new(
   }
 
   claim if is_current and winner_now(project) is some(leader) {
-    closes_with(result.tipping_point, every_desk_tip(project, leader), unchecked_rounds(project))
+    closes_with(
+      result.tipping_point,
+      every_desk_sentence(project, leader),
+      unchecked_rounds_sentence(project),
+    )
   }
 
   // A desk whose next round wasn't tried is never passed off as safe.
@@ -67,9 +71,9 @@ pub fn Recommendation.new(
     headline: project.route_name(winner),
     summary: summary(project, comparison, winner),
     tipping_point: paragraph([
-      one_desk_tip(project, winner, grid),
-      every_desk_tip(project, winner),
-      unchecked_rounds(project),
+      one_desk_sentences(project, winner, grid),
+      every_desk_sentence(project, winner),
+      unchecked_rounds_sentence(project),
     ]),
     stress_test: stress_paragraph(project, comparison, winner, stress_test),
     assumptions: assumptions(project),
@@ -94,11 +98,11 @@ fn summary(project: Project, comparison: Comparison, winner: Size) -> Text {
       + " on {long_date(project.date_of(figures.approval))}, for {dollars(figures.cost)} in fees"
       + " and {dollars(figures.risk)} of redesign exposure.",
     forecast.spare_days.map(days => "It meets the deadline with {margin(days)}."),
-    lead(project, comparison, winner),
+    lead_sentence(project, comparison, winner),
   ])
 }
 
-fn lead(project: Project, comparison: Comparison, winner: Size) -> Text? {
+fn lead_sentence(project: Project, comparison: Comparison, winner: Size) -> Text? {
   second = try comparison.ranking().get(1)
   if comparison.outcomes[second].forecast.is_late() { return "No other route does." }
 
@@ -137,15 +141,15 @@ spec fn tells_the_nearest_tips(text: Str, project: Project, leader: Size, grid: 
     return text.starts_with("No further round at one desk changes the winner")
   }
 
-  tips = tied_tips(project, leader, grid)
-  are_the_nearest_tips(project, leader, tips) and tells_each_outcome(text, tips)
+  tips = nearest_tips(project, leader, grid)
+  are_the_nearest_tips(project, leader, tips) and tells_each_ending(text, tips)
 }
 
 // They're all the rounds that tie for nearest and no other, each with what picking it would do.
 spec fn are_the_nearest_tips(project: Project, leader: Size, tips: [Tip]) -> Bool {
   every tip in tips {
     is_nearest_tip(project, tip.desk, tip.round)
-      and tip.outcome == consequence(project, leader, project.rounds.setting(tip.desk, tip.round))
+      and tip.ending == consequence(project, leader, project.rounds.setting(tip.desk, tip.round))
   }
     and every desk: Desk {
       every round: RoundCount {
@@ -157,10 +161,10 @@ spec fn are_the_nearest_tips(project: Project, leader: Size, tips: [Tip]) -> Boo
 }
 
 // The text opens with the first tip's sentence, and has every tip's.
-spec fn tells_each_outcome(text: Str, tips: [Tip]) -> Bool {
+spec fn tells_each_ending(text: Str, tips: [Tip]) -> Bool {
   not tips.is_empty()
-    and text.starts_with(sentence_for(tips, tips[0].outcome))
-    and every tip in tips { text.contains(sentence_for(tips, tip.outcome)) }
+    and text.starts_with(sentence_for(tips, tips[0].ending))
+    and every tip in tips { text.contains(sentence_for(tips, tip.ending)) }
 }
 
 spec fn names_tip(text: Str, desk: Desk, round: RoundCount) -> Bool {
@@ -176,27 +180,27 @@ spec fn names_each_nearest_tip(text: Str, project: Project) -> Bool {
   }
 }
 
-fn one_desk_tip(project: Project, leader: Size, grid: [DeskRow]) -> Text {
+fn one_desk_sentences(project: Project, leader: Size, grid: [DeskRow]) -> Text {
   claim if is_true_grid(project, grid) { tells_the_nearest_tips(result, project, leader, grid) }
   claim if is_true_grid(project, grid) { names_each_nearest_tip(result, project) }
 
-  tips = tied_tips(project, leader, grid)
-  if tips.is_empty() { no_tip(leader, grid) } else { tip_sentences(tips) }
+  tips = nearest_tips(project, leader, grid)
+  if tips.is_empty() { no_tip_sentence(leader, grid) } else { tip_sentences(tips) }
 }
 
-fn tied_tips(project: Project, leader: Size, grid: [DeskRow]) -> List<Tip> {
+fn nearest_tips(project: Project, leader: Size, grid: [DeskRow]) -> List<Tip> {
   claim if is_true_grid(project, grid) {
     are_the_nearest_tips(project, leader, result) and result.is_empty() == no_desk_tips(project)
   }
 
   proof {
-    if is_true_grid(project, grid) { the_nearest_tips_are_the_projects(project, grid) }
+    if is_true_grid(project, grid) { the_nearest_rows_have_the_nearest_tips(project, grid) }
   }
 
-  tips = nearest_tips(grid).filter_map(row => {
+  tips = nearest_tipping_rows(grid).filter_map(row => {
     round = try row.tips_at
-    outcome = consequence(project, leader, project.rounds.setting(row.desk, round))
-    Tip { desk: row.desk, round, outcome }
+    ending = consequence(project, leader, project.rounds.setting(row.desk, round))
+    Tip { desk: row.desk, round, ending }
   })
 
   prove every desk: Desk {
@@ -212,7 +216,7 @@ fn tied_tips(project: Project, leader: Size, grid: [DeskRow]) -> List<Tip> {
   tips
 }
 
-fn no_tip(leader: Size, grid: [DeskRow]) -> Text {
+fn no_tip_sentence(leader: Size, grid: [DeskRow]) -> Text {
   if grid.all(row => row.winners.all(winner => winner == leader)) {
     return "No single desk changes the winner by round {max_rounds}."
   }
@@ -224,36 +228,36 @@ fn no_tip(leader: Size, grid: [DeskRow]) -> Text {
 // No two routes have one name, so tips have the same words just when they'd do the same.
 fn tip_sentences(tips: [Tip]) -> Text {
   require not tips.is_empty()
-  claim tells_each_outcome(result, tips)
+  claim tells_each_ending(result, tips)
   claim every tip in tips { names_tip(result, tip.desk, tip.round) }
 
-  paragraph(distinct_outcomes(tips).map(outcome => some(sentence_for(tips, outcome))))
+  paragraph(distinct_endings(tips).map(ending => some(sentence_for(tips, ending))))
 }
 
-fn distinct_outcomes(tips: [Tip]) -> List<Text> {
-  claim every tip in tips { result.has(tip.outcome) }
-  claim if tips.size > 0 { result.size > 0 and result[0] == tips[0].outcome }
+fn distinct_endings(tips: [Tip]) -> List<Text> {
+  claim every tip in tips { result.has(tip.ending) }
+  claim if tips.size > 0 { result.size > 0 and result[0] == tips[0].ending }
 
-  var outcomes = List<Text>()
+  var endings = List<Text>()
   for tip in tips {
-    if not outcomes.has(tip.outcome) { outcomes.push(tip.outcome) }
+    if not endings.has(tip.ending) { endings.push(tip.ending) }
   }
 
-  outcomes
+  endings
 }
 
-fn sentence_for(tips: [Tip], outcome: Str) -> Text {
-  claim result.ends_with(" would {outcome}.")
+fn sentence_for(tips: [Tip], ending: Str) -> Text {
+  claim result.ends_with(" would {ending}.")
   claim every tip in tips {
-    if tip.outcome == outcome { names_tip(result, tip.desk, tip.round) }
+    if tip.ending == ending { names_tip(result, tip.desk, tip.round) }
   }
 
-  alike = tips.filter(tip => tip.outcome == outcome)
+  alike = tips.filter(tip => tip.ending == ending)
   names = alike.map(tip => wording.desk_round(tip.desk, tip.round))
-  "{wording.listed(names, "or")} would {outcome}."
+  "{wording.listed(names, "or")} would {ending}."
 }
 
-fn every_desk_tip(project: Project, leader: Size) -> Text? {
+fn every_desk_sentence(project: Project, leader: Size) -> Text? {
   claim match tip_at_every_desk(project) {
     none => result is none
     some((extra, rounds)) => result is some(text)
@@ -275,7 +279,7 @@ spec fn warns_of(text: Str, desk: Desk) -> Bool {
   text.contains(desk.label) and text.ends_with(" on round 6, and later rounds aren't checked.")
 }
 
-fn unchecked_rounds(project: Project) -> Text? {
+fn unchecked_rounds_sentence(project: Project) -> Text? {
   claim (result is none) == every desk: Desk { not is_out_of_rounds(project, desk) }
   claim every desk: Desk {
     if is_out_of_rounds(project, desk) { result is some(text) and warns_of(text, desk) }
@@ -316,14 +320,14 @@ fn stress_paragraph(
   found: StressTest,
 ) -> Text {
   paragraph([
-    winners_record(project, winner, found),
+    record_sentence(project, winner, found),
     hidden_tip_sentence(project, winner, found),
     safest_sentence(project, comparison, winner, found),
     if found.is_cut_short { unchecked_mixes } else { none },
   ])
 }
 
-fn winners_record(project: Project, winner: Size, found: StressTest) -> Text {
+fn record_sentence(project: Project, winner: Size, found: StressTest) -> Text {
   record = found.routes[winner]
   late = if project.deadline is none { "" } else { " and is late in {record.late.with_commas()}" }
   "With up to {wording.more_rounds(project.further_rounds)}, it wins {record.wins.with_commas()}"

@@ -185,7 +185,7 @@ test "just the nearest tips are named, each with what picking it does, in the gr
   if compare(project, project.rounds).winner is none { return }
 
   var names_by_result = Map<Text, List<Text>>()
-  for row in nearest_tips(tipping_grid(project)) {
+  for row in nearest_tipping_rows(tipping_grid(project)) {
     round = row.tips_at else panic("a nearest tip has a round")
     picked = result_of_picking(project, project.rounds.setting(row.desk, round))
     names_by_result.get_or_insert(picked, []).push("{row.desk.label} round {round}")

@@ -1,12 +1,12 @@
 import ./comparison { compare }
 import ./fixtures { Sample, date, sample_project }
-import ./tipping { nearest_tips, tipping_grid }
+import ./tipping { nearest_tipping_rows, tipping_grid }
 
 test "each sample has its winner, and a tipping point" {
   samples = Sample.all.map(sample => sample_project(sample))
   expect samples == sample_projects(samples[0].filed_on)
   expect samples.filter_map(sample => compare(sample, sample.rounds).winner) == [1, 2, 0, 1]
-  expect samples.all(sample => not nearest_tips(tipping_grid(sample)).is_empty())
+  expect samples.all(sample => not nearest_tipping_rows(tipping_grid(sample)).is_empty())
 }
 
 test "the four routes take the days that the city's schedule implies" {

@@ -98,8 +98,8 @@ pub fn tipping_grid(project: Project) -> List<DeskRow> {
   project.desks().map(desk => DeskRow(project, desk))
 }
 
-// The desks that would change the winner in the fewest further rounds.
-pub fn nearest_tips(grid: [DeskRow]) -> List<DeskRow> {
+// The rows of the desks that would change the winner in the fewest further rounds.
+pub fn nearest_tipping_rows(grid: [DeskRow]) -> List<DeskRow> {
   claim result.is_empty() == every row in grid { row.tips_at is none }
   claim every near in result {
     near.tips_at is not none and every row in grid {
@@ -138,11 +138,11 @@ pub spec fn no_desk_tips(project: Project) -> Bool {
   }
 }
 
-// This says what `nearest_tips` means for the project, without `rounds_survived`.
-pub proof fn the_nearest_tips_are_the_projects(project: Project, grid: [DeskRow]) {
+// This says what `nearest_tipping_rows` means for the project, without `rounds_survived`.
+pub proof fn the_nearest_rows_have_the_nearest_tips(project: Project, grid: [DeskRow]) {
   require is_true_grid(project, grid)
 
-  spec tips = nearest_tips(grid)
+  spec tips = nearest_tipping_rows(grid)
   claim tips.is_empty() == no_desk_tips(project)
   claim every row in tips {
     row.tips_at is some(round) and is_nearest_tip(project, row.desk, round)
@@ -157,7 +157,7 @@ pub proof fn no_nearest_tip_is_left_out(
 ) {
   require is_true_grid(project, grid) and is_nearest_tip(project, desk, round)
 
-  spec tips = nearest_tips(grid)
+  spec tips = nearest_tipping_rows(grid)
   claim any row in tips { row.desk == desk and row.tips_at == round }
 
   if grid.first_where(row => row.desk == desk) is some(row) {

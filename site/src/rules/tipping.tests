@@ -17,7 +17,7 @@ test "a round that has already happened isn't a tipping point" {
 
 test "running out of time is a tipping point, and desks can tie for the nearest" {
   grid = tipping_grid(Project { ..depot(), deadline: date("2027-04-15") })
-  expect nearest_tips(grid).map(row => row.desk) == [:zoning, :structural]
+  expect nearest_tipping_rows(grid).map(row => row.desk) == [:zoning, :structural]
   expect grid[0].winners[1] is none
 }
 
