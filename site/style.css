@@ -64,20 +64,6 @@ dialog > .caption { margin-top: 20px }
 .legend { column-gap: 14px }
 .swatch { width: 14px; height: 9px; border-radius: 2px }
 
-/* A field that reads as plain text until it's pointed at. */
-input.quiet {
-  height: auto;
-  min-width: 0;
-  min-height: 0;
-  padding: 2px 4px;
-  border-color: transparent;
-  background: none;
-  box-shadow: none;
-  text-overflow: ellipsis;
-}
-
-input.quiet:is(:hover, :focus) { border-color: var(--input); background: var(--sheet) }
-
 .letter {
   display: inline-grid;
   flex: none;
@@ -90,14 +76,9 @@ input.quiet:is(:hover, :focus) { border-color: var(--input); background: var(--s
   font: 700 12px/1 var(--font-sans);
 }
 
-/* A field can't wrap, so on paper each quiet one gives way to the same name as plain words. */
-.printed-name { display: none }
-
 @media print {
   * { print-color-adjust: exact }
-  input.quiet { display: none }
-  .printed-name { display: block }
-  .printed-name, .clipped { overflow: visible; overflow-wrap: anywhere; white-space: normal }
+  .clipped { overflow: visible; overflow-wrap: anywhere; white-space: normal }
 }
 
 @media (prefers-reduced-motion: reduce) {

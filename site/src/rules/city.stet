@@ -1,8 +1,11 @@
 // Port Alder, an invented city: its review desks, and what they charge and how long they take.
 import json { Json }
 
-pub type Days = Int where 0 <= it <= 999, "Enter whole days, from 0 to 999."
-pub type Dollars = Int where 0 <= it <= 999_999_999, "Enter whole dollars, from 0 to 999,999,999."
+pub const max_days = 999
+pub const max_dollars = 999_999_999
+
+pub type Days = Int where 0 <= it <= max_days
+pub type Dollars = Int where 0 <= it <= max_dollars
 
 // A correction round covers both the architect's redrawing and the desk's second look. The first
 // review's fee is charged for each million dollars of construction.

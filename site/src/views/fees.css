@@ -1,7 +1,7 @@
 section { outline: 0 }
 .line { display: flex; align-items: center; gap: 2px; min-height: 26px }
-.line > :first-child { flex: 1 }
-.quiet { margin-inline: -5px 20px; font-size: inherit }
+.line > :global(:is(:first-child, .printed-name)) { flex: 1 }
+.line :global(.quiet) { margin-inline: -5px 20px; font-size: inherit }
 .line .amount { flex: none; min-width: 80px }
 .subtotal { padding-right: 5px }
 
@@ -18,11 +18,10 @@ section { outline: 0 }
 
 @media (hover: hover) {
   .line:not(:hover, :focus-within) .remove { opacity: 0 }
-  .line:not(:hover, :focus-within) .quiet { margin-right: 0 }
+  .line:not(:hover, :focus-within) :global(.quiet) { margin-right: 0 }
 }
 
 @media print {
   .line { gap: 6px; break-inside: avoid }
-  .printed-name { flex: 1 }
   .remove { display: none }
 }

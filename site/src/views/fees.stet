@@ -4,7 +4,7 @@ import ../rules/route { Fee, Letter, Route }
 import ../rules/wording
 import ../route_edits
 import ../workspace
-import ./entries { DollarField }
+import ./entry_fields { DollarField, NameField }
 import ./marks { LetterMark }
 
 pub view Fees(route: Route) {
@@ -36,15 +36,14 @@ view FeeLine(letter: Letter, fee: Fee) {
   live name = if fee.name.is_blank() { "Unnamed fee" } else { fee.name }
 
   <div class="line">
-    <input
+    <NameField
       id="fee-{letter.name}-{fee.id}"
-      class="quiet"
       aria-label="Name of the fee"
       placeholder="Fee name"
-      value={fee.name}
-      on.change={route_edits.change_fee(letter, fee.id, it => it.name = copy value)}
+      name={fee.name}
+      printed={@name}
+      on.enter={route_edits.change_fee(letter, fee.id, it => it.name = copy value)}
     />
-    <span class="printed-name">{@name}</span>
     <button
       class="plain remove"
       aria-label="Remove {@name} from route {letter.label}"

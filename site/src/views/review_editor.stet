@@ -6,7 +6,7 @@ import ../rules/review { Review }
 import ../rules/route { Route }
 import ../rules/waiting { possible_waits }
 import ../route_edits
-import ./entries { DayField, DollarField }
+import ./entry_fields { DayField, DollarField }
 
 pub view ReviewEditor(route: Route, review: Review) {
   fn change(make_change: pure fn(edit Review)) {

@@ -20,7 +20,7 @@
 }
 
 header div { display: flex; align-items: center; gap: 3px }
-header input, .printed-name { flex: 1; font-size: 14px; font-weight: 700 }
+header :global(:is(.quiet, .printed-name)) { flex: 1; font-size: 14px; font-weight: 700 }
 .standing { flex: 1 }
 .score-line { flex-wrap: wrap; justify-content: space-between }
 .is-winner > header { background: color-mix(in srgb, var(--route) 11%, var(--sheet)) }
@@ -50,7 +50,7 @@ header input, .printed-name { flex: 1; font-size: 14px; font-weight: 700 }
   /* A shared row doesn't grow when it's split between sheets, so its end would cover the next. */
   .route { display: block; grid-row: auto; box-shadow: 1px 0 var(--rule); break-inside: avoid }
   .route + .route { border-left: 0 }
-  .printed-name { padding-left: 4px }
+  header :global(.printed-name) { padding-left: 4px }
   .score-line :global(.score) { padding: 0; background: none; font-size: 12px }
   .score-line :global(.score svg) { display: none }
 }

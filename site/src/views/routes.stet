@@ -6,6 +6,7 @@ import ../rules/tipping { Stretch, leading_stretches }
 import ../rules/wording
 import ../route_edits
 import ../workspace
+import ./entry_fields { NameField }
 import ./fees { Exposure, Fees }
 import ./marks { LetterMark }
 import ./reviews { ReviewLegend, ReviewList }
@@ -50,15 +51,14 @@ view RouteColumn(
     <header>
       <div>
         <LetterMark letter={route.letter}/>
-        <input
+        <NameField
           id="name-{route.letter.name}"
-          class="quiet"
           aria-label="Name of route {route.letter.label}"
           placeholder="Route {route.letter.label}"
-          value={route.name}
-          on.change={route_edits.change_route(route.letter, it => it.name = copy value)}
+          name={route.name}
+          printed={route.title()}
+          on.enter={route_edits.change_route(route.letter, it => it.name = copy value)}
         />
-        <span class="printed-name">{route.title()}</span>
       </div>
       <div>
         <span class="standing" class.late={outcome.forecast.is_late()}>

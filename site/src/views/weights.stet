@@ -1,6 +1,6 @@
 import ../rules/score { Measure, Weight, max_day_worth, multiplier }
 import ../workspace
-import ./entries { DollarField }
+import ./entry_fields { DollarField }
 
 pub view WeightSliders() {
   live weights = workspace.project.weights
