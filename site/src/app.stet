@@ -4,10 +4,9 @@ import widgets/shortcuts
 import widgets/tabs
 import widgets/toasts
 import widgets/tooltips
-import ./views/entries { guard_entry }
+import ./views/entries { EntryWatcher }
 import ./views/guide { GuideButton }
 import ./views/history_buttons { HistoryButtons, commands, run }
-import ./views/presses { watch_presses }
 import ./views/project_header { ProjectHeader }
 import ./views/project_menu { ProjectMenu }
 import ./views/ranking { Ranking }
@@ -21,23 +20,7 @@ import ./workspace
 view Page() {
   var listener = shortcuts.Listener()
 
-  // A field saves when it's left, or at Enter. This hears them all, so that none has to opt in.
-  var is_typing = false
-
-  task guard {
-    run while @is_typing
-
-    await guard_entry()
-  }
-
-  <div
-    on.mount={watch_presses()}
-    on.keydown={if @listener.press(event, commands) is some(command) { run(command) }}
-    on.input={@is_typing = true}
-    on.change={@is_typing = false}
-    on.focusout={@is_typing = false}
-    on.focusin={@is_typing = false}
-  >
+  <EntryWatcher on.keydown={if @listener.press(event, commands) is some(command) { run(command) }}>
     <TopBar/>
     <tabs.Panel id="projects">
       <main key={workspace.project.id}>
@@ -54,7 +37,7 @@ view Page() {
     <dialog.ConfirmDialog/>
     <toasts.ToastList/>
     <tooltips.Tooltips/>
-  </div>
+  </EntryWatcher>
 }
 
 view TopBar() {

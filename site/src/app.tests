@@ -21,40 +21,6 @@ test "the open project is remembered, and is each tab's own" {
   expect open_tab("/").texts(css("[aria-selected=true]")) == ["Cannery Row Apartments"]
 }
 
-test "a reload doesn't silently drop the fee that she has just typed" {
-  tab = open_project(depot())
-  tab.type("Permit, route B", "777")
-  tab.reload()
-  expect tab.browser_messages() == ["Leave site?"]
-}
-
-test "whatever she types, the browser asks before leaving just while it's unsaved" {
-  (field, text) = each(
-    ("Project name", "Mill"),
-    ("Name of route B", "Fast"),
-    ("Name of the review", "Alarms"),
-    ("Days for each round", "7"),
-    ("Exposure at filing, route A", "$5"),
-    ("A day is worth", "$5"),
-  )
-  tab = open_project(depot())
-  review = css(".route-a .review:last-child > button")
-  tab.click(review)
-  tab.type(field, text)
-  if each(none, some("enter"), some("tab")) is some(key) { tab.press(key) }
-  tab.reload()
-  tab.click(review)
-  expect tab.browser_messages().is_empty() == (tab.value(field) == text)
-}
-
-test "the browser asks before leaving just while a typed date is unsaved" {
-  tab = open_project(depot())
-  tab.press_in("File on", "5")
-  if each(false, true) { tab.press("enter") }
-  tab.reload()
-  expect tab.browser_messages().is_empty() == (tab.value("File on") == "2027-05-01")
-}
-
 test "the page and a score's parts fit a phone" {
   tab = open_tab("/")
   tab.resize(360, 800)

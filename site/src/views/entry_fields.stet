@@ -1,10 +1,10 @@
 // The fields for a name, dollars, days and a date. An entry that can't be used is turned down, with
-// the reason.
+// the reason. entries.stet looks after an entry until it's saved.
 import time { Date }
 import widgets/toasts
 import ../rules/city { Days, Dollars, max_days, max_dollars }
 import ../rules/project { PlanDate }
-import ./entries { guard_entry }
+import ./entries { LeaveGuard }
 
 // It reads as plain text until it's pointed at. A field can't wrap, so on paper it gives way to
 // `printed`.
@@ -62,12 +62,6 @@ pub view DateField(label: Str, date: Date?, on.enter: PlanDate) {
     @draft = date
   }
 
-  task guard {
-    run while @draft != date
-
-    await guard_entry()
-  }
-
   fn enter_draft() -> Bool {
     typed = @draft else return false
     on.enter(PlanDate.of(typed) else return false)
@@ -86,6 +80,7 @@ pub view DateField(label: Str, date: Date?, on.enter: PlanDate) {
     if key == "Enter" { finish() }
   }
 
+  <LeaveGuard is_unsaved={@draft != date}/>
   <label class="date">
     {label}
     <input

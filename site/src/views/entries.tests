@@ -1,6 +1,42 @@
 import test_tabs { BrowserTab, css, open_blank_tab }
+import ../helpers { open_project }
+import ../rules/fixtures { depot }
 
 with test_tabs
+
+test "a reload doesn't silently drop the fee that she has just typed" {
+  tab = open_project(depot())
+  tab.type("Permit, route B", "777")
+  tab.reload()
+  expect tab.browser_messages() == ["Leave site?"]
+}
+
+test "whatever she types, the browser asks before leaving just while it's unsaved" {
+  (field, text) = each(
+    ("Project name", "Mill"),
+    ("Name of route B", "Fast"),
+    ("Name of the review", "Alarms"),
+    ("Days for each round", "7"),
+    ("Exposure at filing, route A", "$5"),
+    ("A day is worth", "$5"),
+  )
+  tab = open_project(depot())
+  review = css(".route-a .review:last-child > button")
+  tab.click(review)
+  tab.type(field, text)
+  if each(none, some("enter"), some("tab")) is some(key) { tab.press(key) }
+  tab.reload()
+  tab.click(review)
+  expect tab.browser_messages().is_empty() == (tab.value(field) == text)
+}
+
+test "the browser asks before leaving just while a typed date is unsaved" {
+  tab = open_project(depot())
+  tab.press_in("File on", "5")
+  if each(false, true) { tab.press("enter") }
+  tab.reload()
+  expect tab.browser_messages().is_empty() == (tab.value("File on") == "2027-05-01")
+}
 
 type Hand = mouse | finger
 
