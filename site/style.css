@@ -64,6 +64,11 @@ dialog > .caption { margin-top: 20px }
 .legend { column-gap: 14px }
 .swatch { width: 14px; height: 9px; border-radius: 2px }
 
+/* When the focused control is removed, Stet gives the focus to the nearest element round it that
+   has a tabindex, so that a screen reader keeps its place. These have tabindex="-1" for just that.
+   They aren't controls, and Tab never stops at them, so they have no outline. */
+.catches-focus { outline: 0 }
+
 .letter {
   display: inline-grid;
   flex: none;

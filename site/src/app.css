@@ -36,17 +36,19 @@ main {
 
 .controls, .results { display: grid; grid-template-columns: minmax(0, 1fr); gap: 12px }
 
-/* In one column, what the grid changes comes straight after it, and the weights after that. */
+/* In one column, the recommendation and the ranking come straight after the grid that changes them.
+   The three panels that are named here follow, and any other keeps its place in app.stet. */
 @media (width < 900px) {
   main { padding-inline: 8px }
   .controls, .results { display: contents }
-  .controls > :global(:last-child), .results > :global(:nth-last-child(-n + 2)) { order: 1 }
+  main :global(:is(.weights, .stress, .side-by-side)) { order: 1 }
   .top-bar { justify-content: space-between }
   .tools { margin-left: -10px }
   .project-tabs { flex-basis: 100%; order: 1 }
 }
 
-/* The grid stays in view, so that an edit far down a column can be seen to move it. */
+/* The grid stays in view, so that an edit far down a column can be seen to move it. The widths at
+   which views/ranking.css switches are worked out from these. */
 @media screen and (width >= 900px) {
   main { grid-template-columns: 380px minmax(0, 1fr) }
   .controls { position: sticky; top: 12px; max-height: calc(100dvh - 24px); overflow-y: auto }

@@ -45,6 +45,18 @@ test "on a phone, what the grid changes comes before the weights" {
   for at in 1..boxes.size { expect boxes[at - 1].y + boxes[at - 1].height < boxes[at].y }
 }
 
+test "when the focused control goes, the focus stays in the list or panel that it was in" {
+  cases: List<(List<Text>, Text)> = [
+    (["Systems, route A", "Remove this review"], ".route-a .reviews"),
+    (["More for route A", "Remove this route"], ".routes"),
+    (["Fire round 2 + Building round 2"], ".stress"),
+  ]
+  (presses, container) = each(cases)
+  tab = open_tab("/")
+  for target in presses { tab.click(target) }
+  expect tab.is_focused(css(container))
+}
+
 fn right_edge(tab: BrowserTab, selector: Str) -> F64 {
   box = tab.bounding_box(css(selector))
   box.x + box.width

@@ -1,4 +1,3 @@
-section { outline: 0 }
 .line { display: flex; align-items: center; gap: 2px; min-height: 26px }
 .line > :global(:is(:first-child, .printed-name)) { flex: 1 }
 .line :global(.quiet) { margin-inline: -5px 20px; font-size: inherit }

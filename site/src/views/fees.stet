@@ -19,7 +19,8 @@ pub view Fees(route: Route) {
     Window.focus("fee-{route.letter.name}-{id}")
   }
 
-  <section class="fees" tabindex="-1">
+  // The focus comes here when a fee is removed.
+  <section class="fees catches-focus" tabindex="-1">
     <div class="heading-row">
       <h3 class="caption"><LetterMark letter={route.letter}/>" Fees"</h3>
       <button class="link" aria-label="Add a fee to {route.title()}" on.click={add_fee()}>

@@ -60,6 +60,10 @@
 .is-late .bar { --route: var(--muted-foreground) }
 .is-short b { visibility: hidden }
 
+/* Beside the names and scores, a timeline needs about 330px, or else it goes on a line of its own.
+   The chart's first four columns, their gaps and the margin after it take 428px, and the padding
+   and borders round it take 50px. So it has 326px in a window of 804px. From 900px, app.css puts
+   the controls beside it, which take 408px more, and it's back to 338px only at 1224px. */
 @media (width < 804px), (900px <= width < 1224px) {
   .chart { grid-template-columns: 24px 20px minmax(0, 1fr) auto }
   .lane { grid-template-rows: 42px 1fr; height: 76px }
@@ -89,6 +93,7 @@
   .lane { height: auto; min-height: 44px }
 }
 
+/* Paper never has the controls beside the chart, so this is just the first of the widths above. */
 @media print and (width < 804px) {
   .lane { grid-template-rows: minmax(42px, auto) 33px }
 }

@@ -1,5 +1,3 @@
-section { outline: 0 }
-
 .review { margin-inline: -6px; border-radius: 5px; break-inside: avoid }
 .review:hover, .is-open { background: var(--paper) }
 

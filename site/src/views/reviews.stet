@@ -20,7 +20,8 @@ pub view ReviewList(route: Route, schedule: Schedule) {
     route_edits.add_review(route.letter, desk)
   }
 
-  <section class="reviews" tabindex="-1">
+  // The focus comes here when a review is removed.
+  <section class="reviews catches-focus" tabindex="-1">
     <div class="heading-row">
       <h3 class="caption"><LetterMark letter={route.letter}/>" Reviews"</h3>
       <menus.Menu

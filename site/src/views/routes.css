@@ -5,7 +5,6 @@
   grid: repeat(6, auto) / auto-flow minmax(208px, 1fr);
   margin: 0 -16px -14px;
   overflow-x: auto;
-  outline: 0;
 }
 
 .route { display: grid; grid-template: subgrid / minmax(0, 1fr); grid-row: 1 / -1; font-size: 13px }

@@ -14,13 +14,14 @@ import ./route_menus { AddRouteMenu, RouteMenu }
 import ./score as score_view { ScoreButton }
 
 pub view Routes() {
-  <section class="panel" aria-label="Routes">
+  <section class="panel side-by-side" aria-label="Routes">
     <div class="heading-row">
       <h2 class="caption">"The routes, side by side"</h2>
       <ReviewLegend/>
       <AddRouteMenu/>
     </div>
-    <div class="routes" tabindex="-1">
+    // The focus comes here when a route is removed.
+    <div class="routes catches-focus" tabindex="-1">
       for position, route in workspace.project.routes {
         outcome = workspace.comparison.outcomes.get(position) else continue
         place = workspace.ranking.find(position) else continue

@@ -1,4 +1,3 @@
-section { outline: 0 }
 label { display: flex; align-items: center; gap: 8px }
 select { width: auto }
 .name { display: flex; align-items: center; gap: 8px; min-width: 112px }
@@ -11,7 +10,13 @@ select { width: auto }
 .stress-table :global(thead :is(th, th *)), .name, .mix { white-space: normal }
 .stress-table :global(thead th) { background: none; vertical-align: bottom }
 
-/* At 48rem, data_table turns its rows into cards. They sit two abreast where they fit. */
+@media screen {
+  .stress-table :global(tr > :not(:first-child)) { padding-left: 6px }
+  .stress-table .mix { justify-content: start; min-width: 136px }
+}
+
+/* data_table turns its rows into cards at 48rem. A query can't read a variable, so that's repeated
+   here, and stress.tests checks that the two agree. The cards sit two abreast where they fit. */
 @container (width <= 48rem) {
   .stress-table :global(tbody) {
     display: grid;
@@ -22,11 +27,7 @@ select { width: auto }
   .stress-table :global(tbody tr) { align-content: start }
   .stress-table :global(td:not(:first-child)) { padding-left: 140px }
   .stress-table :global(td:not(:first-child)::before) { width: 140px; margin-left: -140px }
-}
-
-@container (width > 48rem) {
-  .stress-table :global(tr > :not(:first-child)) { padding-left: 6px }
-  .mix { justify-content: start; min-width: 136px }
+  .stress-table .mix { justify-content: center; min-width: 0 }
 }
 
 /* On paper the rows never turn into cards, so all eight columns have to fit. */

@@ -18,7 +18,7 @@ pub view StressPanel() {
   live found = workspace.stress_test
 
   // A mix's button may go when it's pressed, and the focus then comes here.
-  <section class="panel stress" aria-label="Stress test" tabindex="-1">
+  <section class="panel stress catches-focus" aria-label="Stress test" tabindex="-1">
     <div class="heading-row">
       <h2 class="caption">"Stress test"</h2>
       <label>
