@@ -1,5 +1,5 @@
 import random
-import test_tabs { BrowserTab, css, open_tab }
+import test_tabs { BrowserTab, css, open_blank_tab, open_tab, role, wait }
 import ./helpers { choose_for_route, enter, figures_of, open_project }
 import ./rules/city { Desk }
 import ./rules/comparison { compare }
@@ -12,6 +12,36 @@ import ./rules/score { DayWorth, Measure, Weight }
 import ./rules/wording { long_date }
 
 with test_tabs
+
+// The test's clock starts on Mar 1, 2027.
+test "the README's example runs as shown, on the first visit or with a fresh sample" {
+  (days_later, today) = each((0, "2027-03-01"), (305, "2027-12-31"), (365, "2028-02-29"))
+  tab = open_blank_tab()
+  wait(24h * days_later)
+  tab.visit("/")
+  tab.click("Cannery Row Apartments")
+  if each(false, true) {
+    tab.click("Fire, 6 rounds")
+    tab.click(css("button", text: "Projects"))
+    tab.click("Add a fresh sample")
+    tab.click(role(:menuitem, "Cannery Row Apartments"))
+  }
+
+  expect tab.value("File on") == today and tab.texts(css(".headline")) == ["Foundation first wins"]
+  expect tab.is_checked("Zoning, 1 round")
+  expect tab.count(css(".is-tip [aria-label='Zoning, 2 rounds']")) == 1
+  tab.click("Zoning, 2 rounds")
+  expect tab.texts(css(".route-b .place")) == ["Out"]
+  expect tab.texts(css(".headline")) == ["Complete application wins"]
+  tab.click("Copy recommendation")
+  copied = tab.copied() else ""
+  expect copied.starts_with("Cannery Row Apartments: Complete application.")
+  expect copied.contains(
+    "\nTipping point: Zoning round 3, Fire round 2 or Building round 2 would push it past the"
+      + " deadline and hand the lead to Outside review. Adding 1 round at every desk would leave no"
+      + " route that meets the deadline.\n"
+  )
+}
 
 test "the open project is remembered, and is each tab's own" {
   tab = open_tab("/")
