@@ -14,7 +14,6 @@ pub fn paragraph(sentences: [Text?]) -> Text {
   proof {
     if sentences.size > 0 and sentences[0] is not none {
       joining_spaces_all_but_the_first(said(sentences))
-      prove said(sentences)[1..] == said(sentences[1..])
     }
   }
 

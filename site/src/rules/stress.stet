@@ -188,8 +188,6 @@ fn first_late_mix(trials: [Trial], position: Size) -> Rounds? {
 proof fn late_now_is_the_first_late(project: Project, route: Route, first: Rounds?) {
   require is_first_late(project, route, first)
   claim (first == project.rounds) == misses_deadline(project, route, project.rounds)
-
-  prove is_mix(project, project.rounds)
 }
 
 // No mix is worse, and some mix is as bad.

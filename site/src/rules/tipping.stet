@@ -162,7 +162,6 @@ pub proof fn no_nearest_tip_is_left_out(
 
   if grid.first_where(row => row.desk == desk) is some(row) {
     prove row.tips_at == round
-    prove tips.size > 0
     prove row.rounds_survived() == tips[0].rounds_survived()
   }
 }
@@ -283,6 +282,8 @@ fn DeskRow.stretches(self, position: Size) -> List<Stretch> {
   for round, winner in @winners {
     invariant 0 <= first <= round
     invariant every cell in first..round { @winners[cell] == position }
+
+    // So a run that ends here can't be stretched any further back.
     invariant first == 0 or @winners[first - 1] != position
     invariant every cell in 0..round {
       is_open = cell >= first and round < @winners.size and @winners[round] == position
