@@ -76,7 +76,8 @@ fn distinct_endings(tips: [Tip]) -> List<Text> {
 
   var endings = List<Text>()
   for tip in tips {
-    if not endings.has(tip.ending) { endings.push(tip.ending) }
+    // `has` would share its compiled code with `Review.waits_for`, and slow the stress test.
+    if endings.all(ending => ending != tip.ending) { endings.push(tip.ending) }
   }
 
   endings
